@@ -1,0 +1,23 @@
+# Notes
+
+## Open questions about the spec
+- **Does "by value" mean a line's first value, or what it's worth by then?** The adjustments are
+  stacked and ordered, so it's what the line is worth after the earlier ones, charges included. A
+  reduction that's listed after a charge can use that charge up. List it first to prevent that.
+- **Is a part "unusable" as soon as one line can't bear its share?** No. It moves to the other lines
+  in scope, and is unusable only once all of them are at zero.
+- **Who bears an adjustment when the lines in scope measure nothing,** as with a charge by value on
+  free goods, or a reduction by weight once only weightless lines have any value left? They share it
+  by count, since dropping it would lose the seller a charge or the buyer a discount.
+- **Which units does a split take?** The caller gives a line and a quantity, and no serial numbers.
+  A line's units can differ by a cent, so the split takes a proportional mix of them.
+
+## Rules that must always hold
+1. No reduction takes a unit below zero, even if a later charge would bring it back up.
+2. An adjustment never touches a line outside its scope.
+3. Every cent of an adjustment is either on a unit or reported as unused, and none is unused while
+   the lines in scope could still bear it.
+4. However the whole is split up, the pieces add back to every line and every adjustment exactly.
+5. A split takes just the units that were asked for. No unit is split off twice, and a split that's
+   refused changes nothing.
+6. Rounding favors nobody by as much as a cent: not a line, not a unit and not a piece.
