@@ -1,0 +1,173 @@
+// The units of one line, stored as runs of units that are exactly alike.
+//
+// A line's worth is always spread over its units as evenly as whole cents allow, with the odd cents
+// on the first units. An adjustment moves the place where the odd cents end, and so cuts at most
+// one run in two. This also keeps the rounding of many adjustments from piling up on one unit.
+
+import ./amounts { Amount, Quantity }
+
+// What one adjustment adds to one unit. A reduction's amount is negative.
+pub data Share { adjustment: Text, amount: Int }
+
+pub type RunLength = Int where it >= 1
+
+// Some units that are exactly alike. The amounts are those of each one.
+pub type Run {
+  pub readonly count: RunLength,
+  pub readonly value: Amount,        // before any adjustment
+  pub readonly shares: List<Share>,  // in the order of the adjustments, without those of 0
+  pub readonly net: Int,             // after all of them
+}
+  claim @net == @value + @shares.sum(share => share.amount)
+
+  // A unit isn't below zero after any of its adjustments.
+  claim @net >= 0
+  claim every done in 0..@shares.size { @value + @shares[..done].sum(share => share.amount) >= 0 }
+
+fn Run.new(count: RunLength, value: Amount) -> Run { Run { count, value, shares: [], net: value } }
+
+// Returns what an adjustment adds to each unit of the run.
+pub fn Run.share_of(self, adjustment: Str) -> Int {
+  claim result == @figure(:share(adjustment))
+
+  @shares.sum(share => if share.adjustment == adjustment { share.amount } else { 0 })
+}
+
+// Returns `count` of these units, each with whatever share of an adjustment brings it to `net`.
+fn Run.adjusted(take self, count: RunLength, adjustment: Str, net: Amount) -> Run {
+  claim result.count == count and result.net == net
+  claim every figure: Figure {
+    result.figure(figure) == (old self).figure(figure) + figure.part_of(adjustment, net - old @net)
+  }
+
+  if net != @net { @shares.push(Share { adjustment, amount: net - @net }) }
+  @count = count
+  @net = net
+  self
+}
+
+// The units that an order, or a piece of one, has of a line.
+pub type Units { pub readonly runs: List<Run> }
+
+// Returns units that share `value` evenly.
+pub fn Units.new(quantity: Quantity, value: Amount) -> Units {
+  proved require quantity > 0 or value == 0
+  claim result.total(:quantity) == quantity
+  claim result.total(:value) == value and result.total(:net) == value
+  claim every adjustment: Text { result.total(:share(adjustment)) == 0 }
+
+  var runs = List<Run>()
+  if quantity > 0 {
+    odd_cents = value % quantity
+    if odd_cents > 0 { runs.push(Run.new(odd_cents, value / quantity + 1)) }
+    runs.push(Run.new(quantity - odd_cents, value / quantity))
+  }
+
+  Units { runs }
+}
+
+pub fn Units.quantity(self) -> Quantity {
+  claim result == @total(:quantity)
+
+  @runs.sum(run => run.count)
+}
+
+// Returns what the units were worth before any adjustment.
+pub fn Units.value(self) -> Amount {
+  claim result == @total(:value)
+
+  @runs.sum(run => run.count * run.value)
+}
+
+// Returns what the units are worth after all of their adjustments.
+pub fn Units.net(self) -> Amount {
+  claim result == @total(:net)
+
+  @runs.sum(run => run.count * run.net)
+}
+
+// Returns what an adjustment adds to the units. That's negative for a reduction, and 0 for an
+// adjustment that they have no part in.
+pub fn Units.share_of(self, adjustment: Str) -> Int {
+  claim result == @total(:share(adjustment))
+
+  @runs.sum(run => run.count * run.share_of(adjustment))
+}
+
+// Deals the line's share of an adjustment out to its units.
+internal fn Units.adjust(edit self, adjustment: Str, amount: Int) {
+  proved require @total(:net) + amount >= 0, @total(:quantity) > 0 or amount == 0
+  claim every figure: Figure {
+    @total(figure) == (old self).total(figure) + figure.part_of(adjustment, amount)
+  }
+
+  if amount == 0 { return }
+  quantity = @quantity()
+  net = @net() + amount
+  each_unit = net / quantity
+  var odd_cents = net % quantity, runs = List<Run>()
+  spec before = @runs
+  for at, run in replace(edit @runs, []) {
+    invariant odd_cents == max(net % quantity - total_of(runs, :quantity), 0)
+    invariant total_of(runs, :net) + odd_cents
+      == total_of(runs, :quantity) * each_unit + net % quantity
+    invariant every figure: Figure {
+      total_of(runs, figure)
+        == total_of(before[..at], figure)
+          + figure.part_of(adjustment, total_of(runs, :net) - total_of(before[..at], :net))
+    }
+
+    dearer = min(odd_cents, run.count)
+    odd_cents -= dearer
+    push_adjusted(edit runs, run, adjustment, each_unit, dearer)
+  }
+
+  @runs = runs
+}
+
+// Adds a run's units to `runs`, adjusted to `net` each, with a cent more on the first `dearer`.
+fn push_adjusted(
+  edit runs: List<Run>,
+  take run: Run,
+  adjustment: Str,
+  net: Amount,
+  dearer: Quantity,
+) {
+  proved require dearer <= run.count
+  spec change = old run.count * (net - old run.net) + dearer
+  claim every figure: Figure {
+    total_of(runs, figure)
+      == total_of(old runs + [old run], figure) + figure.part_of(adjustment, change)
+  }
+
+  cheaper = run.count - dearer
+  if cheaper == 0 { return runs.push(run.adjusted(dearer, adjustment, net + 1)) }
+  if dearer > 0 { runs.push(run.adjusted(dearer, adjustment, net + 1)) }
+  runs.push(run.adjusted(cheaper, adjustment, net))
+}
+
+// The claims are written in terms of these definitions, which are never compiled.
+
+// Something that can be added up over units.
+pub type Figure = quantity | value | net | share(Text)
+
+// How much an `amount` of an adjustment adds to the figure.
+pub spec fn Figure.part_of(self, adjustment: Str, amount: Int) -> Int {
+  if self is :net or (self is :share(id) and id == adjustment) { amount } else { 0 }
+}
+
+// The figure of one unit of the run.
+pub spec fn Run.figure(self, figure: Figure) -> Int {
+  match figure {
+    :quantity => 1
+    :value => @value
+    :net => @net
+    :share(id) => @shares.sum(share => if share.adjustment == id { share.amount } else { 0 })
+  }
+}
+
+pub spec fn Units.total(self, figure: Figure) -> Int { total_of(@runs, figure) }
+
+spec fn total_of(runs: [Run], figure: Figure) -> Int {
+  runs.sum(run => run.count * run.figure(figure))
+}
