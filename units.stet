@@ -50,7 +50,7 @@ fn Run.adjusted(take self, count: RunLength, adjustment: Str, net: Amount) -> Ru
 pub type Units { pub readonly runs: List<Run> }
 
 // Returns units that share `value` evenly.
-pub fn Units.new(quantity: Quantity, value: Amount) -> Units {
+internal fn Units.new(quantity: Quantity, value: Amount) -> Units {
   proved require quantity > 0 or value == 0
   claim result.total(:quantity) == quantity
   claim result.total(:value) == value and result.total(:net) == value

@@ -1,0 +1,93 @@
+const cart: List<Line> = [
+  Line { id: "mug", quantity: 3, value: :per_unit(1000), unit_weight: 400 },
+  Line { id: "tea", quantity: 2, value: :per_unit(500), unit_weight: 150 },
+  Line { id: "card", quantity: 1, value: :per_unit(100), unit_weight: 0 },
+]
+
+fn reduction(
+  id: Str,
+  amount: Amount,
+  scope: Scope = :every_line,
+  basis: Basis = :value,
+) -> Adjustment {
+  Adjustment { id, kind: :reduction, amount, scope, basis }
+}
+
+fn charge(
+  id: Str,
+  amount: Amount,
+  scope: Scope = :every_line,
+  basis: Basis = :value,
+) -> Adjustment {
+  Adjustment { id, kind: :charge, amount, scope, basis }
+}
+
+// Returns each line's share of the last adjustment.
+fn last_shares(lines: [Line], adjustments: [Adjustment]) -> List<Int> {
+  (order, _) = spread(lines, adjustments)
+  order.lines.map((_, line) => line.share_of(adjustments[adjustments.size - 1].id))
+}
+
+test "an adjustment goes by value, count or weight" {
+  expect last_shares(cart, [reduction("a", 410)]) == [-300, -100, -10]
+  expect last_shares(cart, [reduction("a", 60, basis: :count)]) == [-30, -20, -10]
+  expect last_shares(cart, [charge("a", 500, basis: :weight)]) == [400, 100, 0]
+}
+
+test "an adjustment by value goes by what the earlier ones left" {
+  stacked = [reduction("mugs", 2000, :only(["mug"])), reduction("all", 210)]
+  expect last_shares(cart, stacked) == [-100, -100, -10]
+}
+
+test "a scope is the same however it's listed" {
+  expect last_shares(cart, [charge("a", 2, :only(["card", "mug", "card"]), :count)]) == [2, 0, 0]
+}
+
+test "a reduction stops at zero, and the rest is reported" {
+  (order, unused) = spread(cart, [reduction("a", 1500, :only(["tea", "card"])), reduction("b", 1)])
+  expect order.lines.map((_, line) => line.net()) == [2999, 0, 0]
+  expect unused == Map.of_pairs([("a", 400)])
+  expect order.quantity() == 6 and order.value() == 4100 and order.net() == 2999
+  expect order.share_of("a") == -1100
+}
+
+test "a cheap line's excess moves to the others" {
+  expect last_shares(cart, [reduction("a", 1200, basis: :count)]) == [-660, -440, -100]
+}
+
+test "a reduction can use up an earlier charge, but not a later one" {
+  expect spread(cart, [charge("ship", 500), reduction("gift", 5000)]).0.net() == 0
+  expect spread(cart, [reduction("gift", 5000), charge("ship", 500)]).0.net() == 500
+}
+
+test "a charge by value on free goods goes by count" {
+  expect last_shares(cart, [reduction("gift", 4100), charge("ship", 600)]) == [300, 200, 100]
+}
+
+test "an adjustment that covers no units is reported whole" {
+  lines = cart + [Line { id: "gone", quantity: 0, value: :per_unit(700) }]
+  (order, unused) = spread(lines, [charge("a", 5, :only(["gone"])), reduction("b", 7, :only([]))])
+  expect unused == Map.of_pairs([("a", 5), ("b", 7)]) and order.net() == 4100
+  expect spread([], [charge("a", 5)]).1 == Map.of_pairs([("a", 5)])
+}
+
+test "an order that makes no sense is refused" {
+  bare = Line { id: "pen", quantity: 1, value: :total(5) }
+  expect spread([bare, bare], []) fails :duplicate_line("pen")
+  expect spread([Line { ..bare, quantity: 0 }], []) fails :value_without_units("pen")
+  expect spread(cart, [charge("a", 1), reduction("a", 1)]) fails :duplicate_adjustment("a")
+  expect spread(cart, [charge("a", 1, :only(["pen"]))]) fails :unknown_line("a", "pen")
+  expect spread([bare], [charge("a", 1, basis: :weight)]) fails :no_weight("a", "pen")
+}
+
+test "totals may reach the largest Int, but not pass it" {
+  most = Int.max_value()
+  huge = Line { id: "sand", quantity: most, value: :total(most - 1), unit_weight: 1 }
+  expect spread([huge], [charge("a", 1, basis: :weight)]).0.net() == most
+  expect spread([huge], [charge("a", 1), reduction("b", most, basis: :count)]).0.net() == 0
+  expect spread([huge], [charge("a", 2)]) fails :too_large
+  expect spread([Line { ..huge, value: :per_unit(2) }], []) fails :too_large
+  expect spread([Line { ..huge, unit_weight: 2 }], []) fails :too_large
+  expect spread([huge, Line { id: "pen", quantity: 1, value: :total(0) }], []) fails :too_large
+  expect spread([Line { ..huge, quantity: 1 }, cart[0]], []) fails :too_large
+}

@@ -1,0 +1,69 @@
+// What the caller gives: the lines of an order, and the adjustments to them.
+
+import ./amounts { Amount, Quantity }
+
+// In any unit, such as grams, as long as all the lines use the same one.
+pub type Weight = Int where it >= 0
+
+// A line's value, either for each unit or for all of them, as in "3 for 10.00".
+pub type Value = per_unit(Amount) | total(Amount)
+
+// A line only needs a weight if an adjustment covers it by weight.
+pub data Line { id: Text, quantity: Quantity, value: Value, unit_weight: Weight? = none }
+
+pub table Kind | sign: Int {
+  reduction    | -1
+  charge       | 1
+}
+
+// The lines that an adjustment covers, by their ids.
+pub type Scope = every_line | only(List<Text>)
+
+// What a line's share is in proportion to. Its value is the one after the earlier adjustments.
+pub type Basis = value | count | weight
+
+pub data Adjustment {
+  id: Text,
+  kind: Kind,
+  amount: Amount,
+  scope: Scope = :every_line,
+  basis: Basis = :value,
+}
+
+pub type SpreadError =
+  | duplicate_line(Text)
+  | duplicate_adjustment(Text)
+  | value_without_units(Text)
+  | unknown_line(adjustment: Text, line: Text)
+  | no_weight(adjustment: Text, line: Text)
+  | too_large
+
+pub SpreadError is Shown {
+  fn text(self) -> Text {
+    match self {
+      :duplicate_line(id) => "there are two lines with the id '{id}'"
+      :duplicate_adjustment(id) => "there are two adjustments with the id '{id}'"
+      :value_without_units(id) => "line '{id}' has a value, but no units to carry it"
+      :unknown_line(adjustment, line) => "'{adjustment}' covers '{line}', which isn't a line"
+      :no_weight(adjustment, line) => "'{adjustment}' goes by weight, but line '{line}' has none"
+      :too_large =>
+        "the order's quantity, weight, or value with its charges is over {Int.max_value()}"
+    }
+  }
+}
+
+// The claims are written in terms of these definitions, which are never compiled.
+
+pub spec fn Line.whole_value(self) -> Int {
+  match @value {
+    :per_unit(amount) => @quantity * amount
+    :total(amount) => amount
+  }
+}
+
+pub spec fn Scope.covers(self, line: Text) -> Bool {
+  match self {
+    :every_line => true
+    :only(ids) => ids.has(line)
+  }
+}
