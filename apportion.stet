@@ -32,10 +32,26 @@ pub type Share = units.Share
 // that has one, by the adjustment's id.
 pub fn spread(lines: [Line], adjustments: [Adjustment]) -> (Portion, Map<Text, Amount>)
     fails SpreadError {
+  // The order has every line, with the quantity and the value that it was given.
+  claim if succeeds { holds_lines(result.0.lines, lines) }
+
+  claim if succeeds {
+    every adjustment in adjustments { is_accounted_for(result.0.lines, result.1, adjustment) }
+  }
+
   var order = units_of(lines)
   var gross = order.map((_, line) => line.value()).sum()
   var applied = Set<Text>(), unused = Map<Text, Amount>()
-  for adjustment in adjustments {
+  for done, adjustment in adjustments {
+    invariant holds_lines(order, lines)
+    invariant every earlier in adjustments[..done] {
+      applied.has(earlier.id) and is_accounted_for(order, unused, earlier)
+    }
+
+    invariant every id: Text {
+      applied.has(id) or (not unused.has(id) and has_no_share(order, id))
+    }
+
     if not applied.add(adjustment.id) { fail :duplicate_adjustment(adjustment.id) }
     if adjustment.kind is :charge { gross = plus(gross, adjustment.amount) }
     left = apply(edit order, lines, adjustment)
@@ -48,8 +64,16 @@ pub fn spread(lines: [Line], adjustments: [Adjustment]) -> (Portion, Map<Text, A
 // Returns the units of each line, at the line's own position. It checks that the order's totals fit
 // in an Int, so that those of any part of it do.
 fn units_of(lines: [Line]) -> Map<Text, Units> fails SpreadError {
+  claim if succeeds { holds_lines(result, lines) }
+  claim if succeeds {
+    every id: Text { has_no_share(result, id) }
+  }
+
   var order = Map<Text, Units>(), total_quantity = 0, total_value = 0, total_weight = 0
-  for line in lines {
+  for done, line in lines {
+    invariant holds_lines(order, lines[..done])
+    invariant every id: Text { has_no_share(order, id) }
+
     if order.has(line.id) { fail :duplicate_line(line.id) }
     value = match line.value {
       :per_unit(amount) => times(line.quantity, amount)
@@ -72,10 +96,61 @@ fn units_of(lines: [Line]) -> Map<Text, Units> fails SpreadError {
 // Applies one adjustment, and returns the part of it that couldn't be used.
 fn apply(edit order: Map<Text, Units>, lines: [Line], adjustment: Adjustment) -> Amount
     fails SpreadError {
+  proved require order.size == lines.size
+  claim if succeeds { result <= adjustment.amount }
+  claim order.keys() == (old order).keys()
+
+  // The lines outside its scope are left just as they were.
+  claim every at in 0..order.size {
+    adjustment.scope.covers(order.key_at(at)) or order.value_at(at) == (old order).value_at(at)
+  }
+
+  // It changes nothing but the net and its own shares.
+  claim every at in 0..order.size {
+    every figure: Figure {
+      figure.part_of(adjustment.id, 1) == 1
+        or order.value_at(at).total(figure) == (old order).value_at(at).total(figure)
+    }
+  }
+
+  claim if succeeds {
+    every figure: Figure {
+      grand_total(order, figure)
+        == grand_total(old order, figure)
+          + figure.part_of(adjustment.id, adjustment.kind.sign * (adjustment.amount - result))
+    }
+  }
+
+  // A part is unused only if no line in scope can bear any more.
+  claim if succeeds and result > 0 {
+    every at in 0..order.size {
+      if adjustment.scope.covers(order.key_at(at)) { room_in(order.value_at(at), adjustment) == 0 }
+    }
+  }
+
   covered = positions_in_scope(order, adjustment)
   stakes = covered.map(at => stake_of(lines[at], order.value_at(at), adjustment))
   shares = division.divide(adjustment.amount, stakes)
   for index, at in covered {
+    invariant order.keys() == (old order).keys()
+    invariant every other in 0..order.size {
+      covered[..index].has(other) or order.value_at(other) == (old order).value_at(other)
+    }
+
+    invariant every done in 0..index {
+      every figure: Figure {
+        order.value_at(covered[done]).total(figure)
+          == (old order).value_at(covered[done]).total(figure)
+            + figure.part_of(adjustment.id, adjustment.kind.sign * shares[done])
+      }
+    }
+
+    invariant every figure: Figure {
+      grand_total(order, figure)
+        == grand_total(old order, figure)
+          + figure.part_of(adjustment.id, adjustment.kind.sign * shares[..index].sum())
+    }
+
     order.value_at(at).adjust(adjustment.id, adjustment.kind.sign * shares[index])
   }
 
@@ -85,6 +160,20 @@ fn apply(edit order: Map<Text, Units>, lines: [Line], adjustment: Adjustment) ->
 // Returns the positions in rising order, so that it doesn't matter how a scope lists its lines.
 fn positions_in_scope(order: Map<Text, Units>, adjustment: Adjustment) -> List<Int>
     fails SpreadError {
+  claim if succeeds {
+    every at in result { 0 <= at < order.size }
+  }
+
+  claim if succeeds {
+    every i in 0..result.size {
+      every j in 0..i { result[j] < result[i] }
+    }
+  }
+
+  claim if succeeds {
+    every at in 0..order.size { result.has(at) == adjustment.scope.covers(order.key_at(at)) }
+  }
+
   :only(ids) = adjustment.scope else return List.filled_by(order.size, at => at)
   var positions = List<Int>()
   for id in ids {
@@ -97,6 +186,12 @@ fn positions_in_scope(order: Map<Text, Units>, adjustment: Adjustment) -> List<I
 }
 
 fn stake_of(line: Line, held: Units, adjustment: Adjustment) -> Stake fails SpreadError {
+  claim if succeeds {
+    result.room == room_in(held, adjustment) and result.quantity == held.total(:quantity)
+  }
+
+  claim if succeeds { result.quantity > 0 or result.room == 0 }
+
   quantity = held.quantity()
   net = held.net()
   measure = match adjustment.basis {
@@ -115,3 +210,40 @@ fn stake_of(line: Line, held: Units, adjustment: Adjustment) -> Stake fails Spre
 
 fn plus(a: Int, b: Int) -> Int fails SpreadError { a.checked_add(b) else fail :too_large }
 fn times(a: Int, b: Int) -> Int fails SpreadError { a.checked_mul(b) else fail :too_large }
+
+// The claims are written in terms of these definitions, which are never compiled.
+
+pub spec fn holds_lines(order: Map<Text, Units>, lines: [Line]) -> Bool {
+  order.size == lines.size and every at, line in lines {
+    order.key_at(at) == line.id
+      and order.value_at(at).total(:quantity) == line.quantity
+      and order.value_at(at).total(:value) == line.whole_value()
+  }
+}
+
+// The adjustment's shares and its unused part add up to it, and only lines in scope have a share.
+pub spec fn is_accounted_for(
+  order: Map<Text, Units>,
+  unused: Map<Text, Amount>,
+  adjustment: Adjustment,
+) -> Bool {
+  used = adjustment.amount - (unused.get(adjustment.id) else 0)
+  used >= 0
+    and grand_total(order, :share(adjustment.id)) == adjustment.kind.sign * used
+    and every at in 0..order.size {
+      adjustment.scope.covers(order.key_at(at))
+        or order.value_at(at).total(:share(adjustment.id)) == 0
+    }
+}
+
+spec fn has_no_share(order: Map<Text, Units>, adjustment: Text) -> Bool {
+  grand_total(order, :share(adjustment)) == 0
+    and every at in 0..order.size { order.value_at(at).total(:share(adjustment)) == 0 }
+}
+
+spec fn room_in(held: Units, adjustment: Adjustment) -> Int {
+  match adjustment.kind {
+    :reduction => held.total(:net)
+    :charge => if held.total(:quantity) > 0 { adjustment.amount } else { 0 }
+  }
+}
