@@ -24,6 +24,8 @@ pub type Basis = terms.Basis
 pub type Adjustment = terms.Adjustment
 pub type SpreadError = terms.SpreadError
 pub type Portion = portion.Portion
+pub type Pick = portion.Pick
+pub type SplitError = portion.SplitError
 pub type Units = units.Units
 pub type Run = units.Run
 pub type Share = units.Share

@@ -6,6 +6,21 @@ import ./units { Figure, Units }
 // The units of each line, by the line's id.
 pub type Portion { pub readonly lines: Map<Text, Units> }
 
+// Some units of a line, to be split off.
+pub data Pick { line: Text, quantity: Quantity }
+
+pub type SplitError = unknown_line(Text) | too_few(line: Text, held: Quantity)
+
+pub SplitError is Shown {
+  fn text(self) -> Text {
+    match self {
+      :unknown_line(line) => "there's no line '{line}' to split from"
+      :too_few(line, held) =>
+        "line '{line}' has only {held.with_noun("unit", "units")} to split off"
+    }
+  }
+}
+
 internal fn Portion.new(take lines: Map<Text, Units>) -> Portion { Portion { lines } }
 
 // Returns how many units there are, over all the lines.
@@ -37,10 +52,101 @@ pub fn Portion.share_of(self, adjustment: Str) -> Int {
   @lines.map((_, units) => units.share_of(adjustment)).sum()
 }
 
+// Removes the picked units, and returns them as a piece that can be split in its turn. Picks of the
+// same line add up. A line that's emptied stays behind, with no units.
+pub fn Portion.split_off(edit self, picks: [Pick]) -> Portion fails SplitError {
+  claim fails == any pick in picks {
+    not (old @lines).has(pick.line)
+      or picked(picks, pick.line) > (old self).line_total(pick.line, :quantity)
+  }
+
+  claim if fails { identical(self, old self) }
+  claim if succeeds {
+    every line: Text { result.line_total(line, :quantity) == picked(picks, line) }
+  }
+
+  // The piece and the rest add back to what there was, line by line and as a whole.
+  claim if succeeds {
+    every line: Text {
+      every figure: Figure {
+        result.line_total(line, figure) + @line_total(line, figure)
+          == (old self).line_total(line, figure)
+      }
+    }
+  }
+
+  claim if succeeds {
+    every figure: Figure {
+      result.total(figure) + @total(figure) == (old self).total(figure)
+    }
+  }
+
+  counts = @counts_to_take(picks)
+  var piece = Map<Text, Units>()
+  for line, count in counts {
+    invariant every id: Text { piece.has(id) == (counts.has(id) and not _rest.has(id)) }
+    invariant every id: Text { piece.has(id) or @lines.get(id) == (old @lines).get(id) }
+    invariant every id, units in piece { units.total(:quantity) == counts[id] }
+    invariant every id, units in piece {
+      every figure: Figure {
+        units.total(figure) + @line_total(id, figure) == (old self).line_total(id, figure)
+      }
+    }
+
+    invariant every figure: Figure {
+      grand_total(piece, figure) + @total(figure) == (old self).total(figure)
+    }
+
+    piece[line] = @lines[line].split_off(count)
+  }
+
+  Portion { lines: piece }
+}
+
+// Adds up the picks of each line, and checks that it has that many units.
+fn Portion.counts_to_take(self, picks: [Pick]) -> Map<Text, Quantity> fails SplitError {
+  claim fails == any pick in picks {
+    not @lines.has(pick.line) or picked(picks, pick.line) > @line_total(pick.line, :quantity)
+  }
+
+  claim if succeeds {
+    every line: Text { (result.get(line) else 0) == picked(picks, line) }
+  }
+
+  claim if succeeds {
+    every line, count in result { @lines.has(line) and count <= @line_total(line, :quantity) }
+  }
+
+  var counts = Map<Text, Quantity>()
+  for done, pick in picks {
+    invariant every line: Text { (counts.get(line) else 0) == picked(picks[..done], line) }
+    invariant every line, count in counts {
+      @lines.has(line) and count <= @line_total(line, :quantity)
+    }
+
+    invariant every earlier in picks[..done] { counts.has(earlier.line) }
+
+    held = (@lines.get(pick.line) else fail :unknown_line(pick.line)).quantity()
+    edit count = counts.get_or_insert(pick.line, 0)
+    if pick.quantity > held - count { fail :too_few(pick.line, held) }
+    count += pick.quantity
+  }
+
+  counts
+}
+
 // The claims are written in terms of these definitions, which are never compiled.
 
 pub spec fn Portion.total(self, figure: Figure) -> Int { grand_total(@lines, figure) }
 
 pub spec fn grand_total(lines: Map<Text, Units>, figure: Figure) -> Int {
   lines.values().sum(units => units.total(figure))
+}
+
+pub spec fn Portion.line_total(self, line: Text, figure: Figure) -> Int {
+  if @lines.get(line) is some(units) { units.total(figure) } else { 0 }
+}
+
+pub spec fn picked(picks: [Pick], line: Text) -> Int {
+  picks.sum(pick => if pick.line == line { pick.quantity } else { 0 })
 }

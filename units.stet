@@ -146,6 +146,53 @@ fn push_adjusted(
   runs.push(run.adjusted(cheaper, adjustment, net))
 }
 
+// Removes `count` units and returns them. It takes from each run in proportion, since taking the
+// first units would give one piece all the odd cents. Carrying the rounding from run to run keeps
+// the piece within a cent of its proportional part of every figure.
+internal fn Units.split_off(edit self, count: Quantity) -> Units {
+  proved require count <= @total(:quantity)
+  claim result.total(:quantity) == count
+  claim every figure: Figure {
+    result.total(figure) + @total(figure) == (old self).total(figure)
+  }
+
+  // Each unit keeps its own value and shares, whichever side it ends up on.
+  claim every run in result.runs + @runs {
+    any original in old @runs { run.is_like(original) }
+  }
+
+  if count == 0 { return Units { runs: [] } }
+  quantity = @quantity()
+  var taken = List<Run>(), kept = List<Run>(), carry = i128(quantity / 2)
+  spec before = @runs
+  for at, run in replace(edit @runs, []) {
+    invariant 0 <= carry < quantity
+    invariant total_of(taken, :quantity) * quantity + carry
+      == total_of(before[..at], :quantity) * count + quantity / 2
+    invariant every figure: Figure {
+      total_of(taken, figure) + total_of(kept, figure) == total_of(before[..at], figure)
+    }
+
+    invariant every part in taken {
+      any original in before { part.is_like(original) }
+    }
+
+    invariant every part in kept {
+      any original in before { part.is_like(original) }
+    }
+
+    due = carry + i128(run.count) * count
+    carry = due % quantity
+    leaving = Int(due / quantity)
+    staying = run.count - leaving
+    if leaving > 0 { taken.push(Run { ..run, count: leaving }) }
+    if staying > 0 { kept.push(Run { ..run, count: staying }) }
+  }
+
+  @runs = kept
+  Units { runs: taken }
+}
+
 // The claims are written in terms of these definitions, which are never compiled.
 
 // Something that can be added up over units.
@@ -165,6 +212,8 @@ pub spec fn Run.figure(self, figure: Figure) -> Int {
     :share(id) => @shares.sum(share => if share.adjustment == id { share.amount } else { 0 })
   }
 }
+
+spec fn Run.is_like(self, other: Run) -> Bool { @value == other.value and @shares == other.shares }
 
 pub spec fn Units.total(self, figure: Figure) -> Int { total_of(@runs, figure) }
 

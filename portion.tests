@@ -1,0 +1,64 @@
+import ./apportion { Adjustment, Line }
+
+// Three mugs and two teas, with 10.00 off the mugs and 5.00 of shipping by count.
+fn sample_order() -> Portion {
+  lines = [
+    Line { id: "mug", quantity: 3, value: :per_unit(1000) },
+    Line { id: "tea", quantity: 2, value: :per_unit(500) },
+  ]
+
+  adjustments = [
+    Adjustment { id: "coupon", kind: :reduction, amount: 1000, scope: :only(["mug"]) },
+    Adjustment { id: "shipping", kind: :charge, amount: 500, basis: :count },
+  ]
+
+  apportion.spread(lines, adjustments).0
+}
+
+fn pick(line: Str, quantity: Quantity) -> Pick { Pick { line, quantity } }
+
+test "a piece takes its own part of every adjustment" {
+  var order = sample_order()
+  piece = order.split_off([pick("mug", 1), pick("tea", 1)])
+  expect piece.value() == 1500 and piece.net() == 1367
+  expect piece.share_of("coupon") == -333 and piece.share_of("shipping") == 200
+  expect order.quantity() == 3 and order.net() == 2133
+  expect order.share_of("coupon") == -667 and order.share_of("shipping") == 300
+}
+
+test "units that come back one at a time are refunded just what was paid" {
+  var order = sample_order(), refunds = List<Int>()
+  for _ in 0..3 { refunds.push(order.split_off([pick("mug", 1)]).net()) }
+  expect refunds == [767, 767, 766]
+  expect order.split_off([pick("mug", 1)]) fails :too_few("mug", 0)
+}
+
+test "a piece can be split again" {
+  var order = sample_order()
+  var parcel = order.split_off([pick("mug", 1), pick("mug", 1)])
+  expect parcel.split_off([pick("mug", 1)]).quantity() == 1 and parcel.quantity() == 1
+  expect parcel.split_off([pick("tea", 1)]) fails :unknown_line("tea")
+}
+
+test "a split that's refused changes nothing" {
+  var order = sample_order()
+  expect order.split_off([pick("tea", 1), pick("pen", 0)]) fails :unknown_line("pen")
+  expect order.split_off([pick("mug", 2), pick("mug", 2)]) fails :too_few("mug", 3)
+  expect order.split_off([pick("mug", 1), pick("mug", Int.max_value())]) fails :too_few("mug", 3)
+  expect order == sample_order()
+}
+
+test "picking nothing takes nothing" {
+  var order = sample_order()
+  expect order.split_off([]).lines.is_empty() and order.split_off([pick("tea", 0)]).net() == 0
+  expect order == sample_order()
+}
+
+// Half of these units cost a cent and half are free, so the first half would be the whole price.
+test "half of a cheap line is refunded half of its price" {
+  count = each(2, 500, 4_000_000_000_000_000_000)
+  screws = Line { id: "screw", quantity: 2 * count, value: :per_unit(1) }
+  var order =
+    apportion.spread([screws], [Adjustment { id: "sale", kind: :reduction, amount: count }]).0
+  expect order.split_off([pick("screw", count)]).net() == count / 2
+}
