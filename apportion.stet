@@ -9,16 +9,14 @@ import ./portion { grand_total }
 import ./terms
 import ./units
 
-pub type RunLength = units.RunLength
-
-pub type Figure = units.Figure
-
 pub type Amount = amounts.Amount
 pub type Quantity = amounts.Quantity
 pub type Weight = terms.Weight
 pub type Value = terms.Value
 pub type Line = terms.Line
 pub type Kind = terms.Kind
+pub type Percent = terms.Percent
+pub type Extent = terms.Extent
 pub type Scope = terms.Scope
 pub type Basis = terms.Basis
 pub type Adjustment = terms.Adjustment
@@ -28,7 +26,11 @@ pub type Pick = portion.Pick
 pub type SplitError = portion.SplitError
 pub type Units = units.Units
 pub type Run = units.Run
+pub type RunLength = units.RunLength
 pub type Share = units.Share
+pub type Figure = units.Figure
+
+const hundred_percent: Percent = 100
 
 // Applies the adjustments in order. Returns the whole order, and the unused part of each adjustment
 // that has one, by the adjustment's id.
@@ -55,8 +57,9 @@ pub fn spread(lines: [Line], adjustments: [Adjustment]) -> (Portion, Map<Text, A
     }
 
     if not applied.add(adjustment.id) { fail :duplicate_adjustment(adjustment.id) }
-    if adjustment.kind is :charge { gross = plus(gross, adjustment.amount) }
-    left = apply(edit order, lines, adjustment)
+    amount = amount_of(order, adjustment)
+    if adjustment.kind is :charge { gross = plus(gross, amount) }
+    left = apply(edit order, lines, adjustment, amount)
     if left > 0 { unused[adjustment.id] = left }
   }
 
@@ -95,11 +98,27 @@ fn units_of(lines: [Line]) -> Map<Text, Units> fails SpreadError {
   order
 }
 
+fn amount_of(order: Map<Text, Units>, adjustment: Adjustment) -> Amount fails SpreadError {
+  claim if succeeds and adjustment.amount is :fixed(amount) { result == amount }
+
+  match adjustment.amount {
+    :fixed(amount) => amount
+    :percent(rate) => {
+      base = positions_in_scope(order, adjustment).sum(at => order.value_at(at).net())
+      base.mul_div(rate.units, hundred_percent.units, :half_up) else fail :too_large
+    }
+  }
+}
+
 // Applies one adjustment, and returns the part of it that couldn't be used.
-fn apply(edit order: Map<Text, Units>, lines: [Line], adjustment: Adjustment) -> Amount
-    fails SpreadError {
+fn apply(
+  edit order: Map<Text, Units>,
+  lines: [Line],
+  adjustment: Adjustment,
+  amount: Amount,
+) -> Amount fails SpreadError {
   proved require order.size == lines.size
-  claim if succeeds { result <= adjustment.amount }
+  claim if succeeds { result <= amount }
   claim order.keys() == (old order).keys()
 
   // The lines outside its scope are left just as they were.
@@ -119,20 +138,22 @@ fn apply(edit order: Map<Text, Units>, lines: [Line], adjustment: Adjustment) ->
     every figure: Figure {
       grand_total(order, figure)
         == grand_total(old order, figure)
-          + figure.part_of(adjustment.id, adjustment.kind.sign * (adjustment.amount - result))
+          + figure.part_of(adjustment.id, adjustment.kind.sign * (amount - result))
     }
   }
 
   // A part is unused only if no line in scope can bear any more.
   claim if succeeds and result > 0 {
     every at in 0..order.size {
-      if adjustment.scope.covers(order.key_at(at)) { room_in(order.value_at(at), adjustment) == 0 }
+      if adjustment.scope.covers(order.key_at(at)) {
+        room_in(order.value_at(at), adjustment.kind, amount) == 0
+      }
     }
   }
 
   covered = positions_in_scope(order, adjustment)
-  stakes = covered.map(at => stake_of(lines[at], order.value_at(at), adjustment))
-  shares = division.divide(adjustment.amount, stakes)
+  stakes = covered.map(at => stake_of(lines[at], order.value_at(at), adjustment, amount))
+  shares = division.divide(amount, stakes)
   for index, at in covered {
     invariant order.keys() == (old order).keys()
     invariant every other in 0..order.size {
@@ -156,7 +177,7 @@ fn apply(edit order: Map<Text, Units>, lines: [Line], adjustment: Adjustment) ->
     order.value_at(at).adjust(adjustment.id, adjustment.kind.sign * shares[index])
   }
 
-  adjustment.amount - shares.sum()
+  amount - shares.sum()
 }
 
 // Returns the positions in rising order, so that it doesn't matter how a scope lists its lines.
@@ -187,9 +208,11 @@ fn positions_in_scope(order: Map<Text, Units>, adjustment: Adjustment) -> List<I
   positions
 }
 
-fn stake_of(line: Line, held: Units, adjustment: Adjustment) -> Stake fails SpreadError {
+fn stake_of(line: Line, held: Units, adjustment: Adjustment, amount: Amount) -> Stake
+    fails SpreadError {
   claim if succeeds {
-    result.room == room_in(held, adjustment) and result.quantity == held.total(:quantity)
+    result.room == room_in(held, adjustment.kind, amount)
+      and result.quantity == held.total(:quantity)
   }
 
   claim if succeeds { result.quantity > 0 or result.room == 0 }
@@ -204,7 +227,7 @@ fn stake_of(line: Line, held: Units, adjustment: Adjustment) -> Stake fails Spre
 
   room = match adjustment.kind {
     :reduction => net
-    :charge => if quantity > 0 { adjustment.amount } else { 0 }
+    :charge => if quantity > 0 { amount } else { 0 }
   }
 
   Stake { measure, quantity, room }
@@ -223,19 +246,24 @@ pub spec fn holds_lines(order: Map<Text, Units>, lines: [Line]) -> Bool {
   }
 }
 
-// The adjustment's shares and its unused part add up to it, and only lines in scope have a share.
+// Only lines in scope have a share, and the shares and the unused part of a fixed amount add up to
+// it.
 pub spec fn is_accounted_for(
   order: Map<Text, Units>,
   unused: Map<Text, Amount>,
   adjustment: Adjustment,
 ) -> Bool {
-  used = adjustment.amount - (unused.get(adjustment.id) else 0)
-  used >= 0
-    and grand_total(order, :share(adjustment.id)) == adjustment.kind.sign * used
-    and every at in 0..order.size {
-      adjustment.scope.covers(order.key_at(at))
-        or order.value_at(at).total(:share(adjustment.id)) == 0
-    }
+  used = adjustment.kind.sign * grand_total(order, :share(adjustment.id))
+  adds_up = if adjustment.amount is :fixed(amount) {
+    used + (unused.get(adjustment.id) else 0) == amount
+  } else {
+    true
+  }
+
+  used >= 0 and adds_up and every at in 0..order.size {
+    adjustment.scope.covers(order.key_at(at))
+      or order.value_at(at).total(:share(adjustment.id)) == 0
+  }
 }
 
 spec fn has_no_share(order: Map<Text, Units>, adjustment: Text) -> Bool {
@@ -243,9 +271,9 @@ spec fn has_no_share(order: Map<Text, Units>, adjustment: Text) -> Bool {
     and every at in 0..order.size { order.value_at(at).total(:share(adjustment)) == 0 }
 }
 
-spec fn room_in(held: Units, adjustment: Adjustment) -> Int {
-  match adjustment.kind {
+spec fn room_in(held: Units, kind: Kind, amount: Int) -> Int {
+  match kind {
     :reduction => held.total(:net)
-    :charge => if held.total(:quantity) > 0 { adjustment.amount } else { 0 }
+    :charge => if held.total(:quantity) > 0 { amount } else { 0 }
   }
 }

@@ -10,7 +10,7 @@ fn reduction(
   scope: Scope = :every_line,
   basis: Basis = :value,
 ) -> Adjustment {
-  Adjustment { id, kind: :reduction, amount, scope, basis }
+  Adjustment { id, kind: :reduction, amount: :fixed(amount), scope, basis }
 }
 
 fn charge(
@@ -19,7 +19,7 @@ fn charge(
   scope: Scope = :every_line,
   basis: Basis = :value,
 ) -> Adjustment {
-  Adjustment { id, kind: :charge, amount, scope, basis }
+  Adjustment { id, kind: :charge, amount: :fixed(amount), scope, basis }
 }
 
 // Returns each line's share of the last adjustment.
@@ -71,6 +71,26 @@ test "an adjustment that covers no units is reported whole" {
   expect spread([], [charge("a", 5)]).1 == Map.of_pairs([("a", 5)])
 }
 
+fn percent(id: Str, kind: Kind, rate: Percent, scope: Scope = :every_line) -> Adjustment {
+  Adjustment { id, kind, amount: :percent(rate), scope }
+}
+
+test "a percentage is of what its scope is worth by then" {
+  halves = [percent("a", :reduction, 50, :only(["mug", "mug"])), percent("b", :reduction, 50)]
+  expect last_shares(cart, halves) == [-750, -500, -50]
+  expect spread(cart, halves + [percent("tax", :charge, 8.875)]).0.share_of("tax") == 115
+}
+
+test "a percentage is rounded once, with a half going up" {
+  expect last_shares(cart, [percent("a", :charge, 0.5, :only(["card"]))]) == [0, 0, 1]
+  expect last_shares(cart, [percent("a", :reduction, 0.4999, :only(["card"]))]) == [0, 0, 0]
+  expect last_shares(cart, [percent("a", :charge, 0.0125)]) == [1, 0, 0]
+}
+
+test "a reduction of over 100% has an unused part" {
+  expect spread(cart, [percent("a", :reduction, 110)]).1 == Map.of_pairs([("a", 410)])
+}
+
 test "an order that makes no sense is refused" {
   bare = Line { id: "pen", quantity: 1, value: :total(5) }
   expect spread([bare, bare], []) fails :duplicate_line("pen")
@@ -86,6 +106,8 @@ test "totals may reach the largest Int, but not pass it" {
   expect spread([huge], [charge("a", 1, basis: :weight)]).0.net() == most
   expect spread([huge], [charge("a", 1), reduction("b", most, basis: :count)]).0.net() == 0
   expect spread([huge], [charge("a", 2)]) fails :too_large
+  expect spread([huge], [percent("a", :reduction, 100)]).0.net() == 0
+  expect spread([huge], [percent("a", each(Kind.all), 101)]) fails :too_large
   expect spread([Line { ..huge, value: :per_unit(2) }], []) fails :too_large
   expect spread([Line { ..huge, unit_weight: 2 }], []) fails :too_large
   expect spread([huge, Line { id: "pen", quantity: 1, value: :total(0) }], []) fails :too_large

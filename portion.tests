@@ -8,8 +8,8 @@ fn sample_order() -> Portion {
   ]
 
   adjustments = [
-    Adjustment { id: "coupon", kind: :reduction, amount: 1000, scope: :only(["mug"]) },
-    Adjustment { id: "shipping", kind: :charge, amount: 500, basis: :count },
+    Adjustment { id: "coupon", kind: :reduction, amount: :fixed(1000), scope: :only(["mug"]) },
+    Adjustment { id: "shipping", kind: :charge, amount: :fixed(500), basis: :count },
   ]
 
   apportion.spread(lines, adjustments).0
@@ -58,7 +58,9 @@ test "picking nothing takes nothing" {
 test "half of a cheap line is refunded half of its price" {
   count = each(2, 500, 4_000_000_000_000_000_000)
   screws = Line { id: "screw", quantity: 2 * count, value: :per_unit(1) }
-  var order =
-    apportion.spread([screws], [Adjustment { id: "sale", kind: :reduction, amount: count }]).0
+  var order = apportion.spread(
+    [screws],
+    [Adjustment { id: "sale", kind: :reduction, amount: :fixed(count) }],
+  ).0
   expect order.split_off([pick("screw", count)]).net() == count / 2
 }

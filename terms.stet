@@ -16,6 +16,12 @@ pub table Kind | sign: Int {
   charge       | 1
 }
 
+pub type Percent = Decimal(4) where it >= 0
+
+// A percentage is of what the lines in scope are worth after the earlier adjustments. It's rounded
+// once, to the nearest cent, with a half going up.
+pub type Extent = fixed(Amount) | percent(Percent)
+
 // The lines that an adjustment covers, by their ids.
 pub type Scope = every_line | only(List<Text>)
 
@@ -25,7 +31,7 @@ pub type Basis = value | count | weight
 pub data Adjustment {
   id: Text,
   kind: Kind,
-  amount: Amount,
+  amount: Extent,
   scope: Scope = :every_line,
   basis: Basis = :value,
 }
@@ -47,7 +53,7 @@ pub SpreadError is Shown {
       :unknown_line(adjustment, line) => "'{adjustment}' covers '{line}', which isn't a line"
       :no_weight(adjustment, line) => "'{adjustment}' goes by weight, but line '{line}' has none"
       :too_large =>
-        "the order's quantity, weight, or value with its charges is over {Int.max_value()}"
+        "an amount, or the order's quantity, weight or value with charges, is over 2^63 - 1"
     }
   }
 }
