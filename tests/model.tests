@@ -1,0 +1,242 @@
+// Compares the package with a slow model, which keeps every unit apart and deals single cents.
+
+import apportion { Adjustment, Basis, Kind, Line, Percent, Pick, Portion, Units }
+import random
+
+// A unit's shares are in the order of the adjustments, with a 0 for each that it has no part in.
+data Unit { value: Int, shares: List<Int> }
+
+fn Unit.net(self) -> Int { @value + @shares.sum() }
+
+// A charge's cent goes to the first of the cheapest units, and a reduction's comes off the last of
+// the dearest.
+fn deal(edit units: [Unit], cents: Int, kind: Kind) {
+  for _ in 0..cents {
+    var best = 0
+    for at, unit in units {
+      is_better = match kind {
+        :charge => unit.net() < units[best].net()
+        :reduction => unit.net() >= units[best].net()
+      }
+
+      if is_better { best = at }
+    }
+
+    last = units[best].shares.size - 1
+    units[best].shares[last] += if kind is :charge { 1 } else { -1 }
+  }
+}
+
+// Rounds each exact share down, and gives the odd cents to the largest remainders.
+fn in_proportion(amount: Int, measures: [Int]) -> List<Int> {
+  whole = measures.sum()
+  if whole == 0 { return measures.map(_ => 0) }
+  var shares = measures.map(measure => amount * measure / whole)
+  ranked = List.filled_by(measures.size, at => at).sorted_by(at => -(amount * measures[at] % whole))
+  for at in ranked[..amount - shares.sum()] { shares[at] += 1 }
+  shares
+}
+
+// Tries every set of lines as those that end at zero, until it finds the one in which just those
+// lines have an exact share that's more than they're worth.
+fn in_proportion_within(amount: Int, measures: [Int], worths: [Int]) -> List<Int> {
+  lines = List.filled_by(measures.size, at => at)
+  most = lines.map(at => if measures[at] > 0 { worths[at] } else { 0 })
+  if amount >= most.sum() { return most }
+  for set in 0..1 << lines.size {
+    is_zeroed = lines.map(at => (set >> at) % 2 == 1)
+    left = amount - lines.sum(at => if is_zeroed[at] { worths[at] } else { 0 })
+    others = lines.map(at => if is_zeroed[at] { 0 } else { measures[at] })
+    if lines.all(at => is_zeroed[at] == (left * measures[at] > worths[at] * others.sum())) {
+      shares = in_proportion(left, others)
+      return lines.map(at => if is_zeroed[at] { worths[at] } else { shares[at] })
+    }
+  }
+
+  panic("some set of lines fits")
+}
+
+// Applies an adjustment to the units of each line, and returns its unused part.
+fn model_apply(edit order: [List<Unit>], lines: [Line], adjustment: Adjustment) -> Int {
+  var counts = List<Int>(), worths = List<Int>(), weights = List<Int>()
+  for at, line in lines {
+    is_covered = if adjustment.scope is :only(ids) { ids.has(line.id) } else { true }
+    covered = if is_covered { order[at][..] } else { order[at][..0] }
+    counts.push(covered.size)
+    worths.push(covered.sum(unit => unit.net()))
+    weights.push(covered.size * (line.unit_weight else panic("each line has a weight")))
+  }
+
+  amount: Int = match adjustment.amount {
+    :fixed(cents) => cents
+    :percent(rate) => (worths.sum() * rate.units + 500_000) / 1_000_000
+  }
+
+  measures = match adjustment.basis {
+    :value => worths
+    :count => counts
+    :weight => weights
+  }
+
+  var shares = List<Int>()
+  if adjustment.kind is :charge {
+    shares = in_proportion(amount, if measures.sum() > 0 { measures } else { counts })
+  } else {
+    shares = in_proportion_within(amount, measures, worths)
+    unmeasured = List.filled_by(lines.size, at => if measures[at] == 0 { counts[at] } else { 0 })
+    for at, share in in_proportion_within(amount - shares.sum(), unmeasured, worths) {
+      shares[at] += share
+    }
+  }
+
+  for at, share in shares {
+    for edit unit in order[at] { unit.shares.push(0) }
+    deal(edit order[at], share, adjustment.kind)
+  }
+
+  amount - shares.sum()
+}
+
+fn model_units(quantity: Int, value: Int) -> List<Unit> {
+  var units = List.filled(quantity, Unit { value: 0, shares: [] })
+  for cent in 0..value { units[cent % quantity].value += 1 }
+  units
+}
+
+fn expanded(units: Units, adjustments: [Adjustment]) -> List<Unit> {
+  units.runs.flat_map(run => {
+    List.filled(run.count, Unit {
+      value: run.value,
+      shares: adjustments.map(each => run.share_of(each.id)),
+    })
+  })
+}
+
+// Draws a small order, so that ties, free goods and reductions that don't fit are common.
+fn draw_order(edit rng: random.Rng) -> (List<Line>, List<Adjustment>) {
+  var lines = List<Line>(), adjustments = List<Adjustment>()
+  for at in 0..rng.below(6) {
+    quantity = rng.below(8)
+    value = quantity * rng.below(25)
+      + if quantity > 0 { rng.below(2) * rng.below(quantity) } else { 0 }
+    lines.push(Line { id: "line {at}", quantity, value: :total(value), unit_weight: rng.below(4) })
+  }
+
+  for at in 0..rng.below(7) {
+    var ids = lines.map(line => line.id)
+    rng.shuffle(edit ids)
+    ids.truncate(rng.below(4))
+    adjustments.push(Adjustment {
+      id: "adjustment {at}",
+      kind: Kind.all[rng.below(2)],
+      amount: if rng.below(4) == 0 {
+        :percent(Percent.units(rng.below(23) * 50_000))
+      } else {
+        :fixed(rng.below(200))
+      },
+      scope: if rng.below(2) == 0 { :every_line } else { :only(ids) },
+      basis: Basis.all[rng.below(3)],
+    })
+  }
+
+  (lines, adjustments)
+}
+
+test "every unit gets the shares that the model gives it" (seed: u64) {
+  var rng = random.new(seed)
+  for _ in 0..10 {
+    (lines, adjustments) = draw_order(edit rng)
+    (order, unused) = apportion.spread(lines, adjustments)
+    var model = lines.map(line => {
+      :total(value) = line.value else panic("a drawn line has a total")
+      model_units(line.quantity, value)
+    })
+
+    for adjustment in adjustments {
+      left = model_apply(edit model, lines, adjustment)
+      expect unused.get(adjustment.id).map(cents => Int(cents))
+        == if left > 0 { some(left) } else { none }
+    }
+
+    expect order.lines.map((_, units) => expanded(units, adjustments)) == model
+  }
+}
+
+// Counts the units of each kind in each line.
+fn census(pieces: [Portion], adjustments: [Adjustment]) -> Map<(Text, Unit), Int> {
+  var counts = Map<(Text, Unit), Int>()
+  for piece in pieces {
+    for id, units in piece.lines {
+      for unit in expanded(units, adjustments) { counts.increment((id, unit)) }
+    }
+  }
+
+  counts
+}
+
+// Whether `part` is less than a cent away from `count` in `quantity` of `whole`.
+fn is_proportional(part: Int, whole: Int, count: Int, quantity: Int) -> Bool {
+  (part * quantity - whole * count).abs() < quantity
+}
+
+test "pieces of pieces are proportional, and have just the order's units" (seed: u64) {
+  var rng = random.new(seed)
+  (lines, adjustments) = draw_order(edit rng)
+  (order, _) = apportion.spread(lines, adjustments)
+  var pieces: List<Portion> = [order]
+  for _ in 0..8 {
+    from = rng.below(pieces.size)
+    before = copy pieces[from]
+    picks =
+      before.lines.map((line, units) => Pick { line, quantity: rng.below(units.quantity() + 1) })
+    piece = pieces[from].split_off(picks)
+    for pick in picks.filter(each => each.quantity > 0) {
+      part = piece.lines[pick.line]
+      whole = before.lines[pick.line]
+      expect part.quantity() == pick.quantity
+      expect is_proportional(part.value(), whole.value(), pick.quantity, whole.quantity())
+      expect is_proportional(part.net(), whole.net(), pick.quantity, whole.quantity())
+      for Adjustment { id, .. } in adjustments {
+        expect is_proportional(
+          part.share_of(id),
+          whole.share_of(id),
+          pick.quantity,
+          whole.quantity(),
+        )
+      }
+    }
+
+    pieces.push(piece)
+    expect census(pieces, adjustments) == census([order], adjustments)
+  }
+}
+
+data Sized { quantity: apportion.Quantity, value: apportion.Value, weight: apportion.Weight }
+
+test "numbers of any size are spread and split exactly, or refused" (
+  sizes: [Sized],
+  terms: [(Kind, apportion.Extent, Basis)],
+) {
+  lines = List.filled_by(sizes.size, at => {
+    Line {
+      id: "{at}",
+      quantity: sizes[at].quantity,
+      value: sizes[at].value,
+      unit_weight: sizes[at].weight,
+    }
+  })
+
+  adjustments = List.filled_by(terms.size, at => {
+    Adjustment { id: "{at}", kind: terms[at].0, amount: terms[at].1, basis: terms[at].2 }
+  })
+
+  (order, _) = apportion.spread(lines, adjustments) catch e {
+    expect e is :too_large | :value_without_units(_)
+    return
+  }
+
+  var rest = copy order
+  piece = rest.split_off(lines.map(line => Pick { line: line.id, quantity: line.quantity / 3 }))
+  expect piece.net() + rest.net() == order.net()
+  expect order.value() + adjustments.sum(each => order.share_of(each.id)) == order.net()
+}
