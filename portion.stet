@@ -1,7 +1,7 @@
 // An order whose adjustments have been spread, or any piece of one.
 
 import ./amounts { Amount, Quantity }
-import ./units { Figure, Units }
+import ./units { Figure, SavedRun, Units }
 
 // The units of each line, by the line's id.
 pub type Portion { pub readonly lines: Map<Text, Units> }
@@ -133,6 +133,35 @@ fn Portion.counts_to_take(self, picks: [Pick]) -> Map<Text, Quantity> fails Spli
   }
 
   counts
+}
+
+// A portion can be saved as JSON, and split when it's read back.
+pub Portion is StandIn {
+  rejection = "must have no unit below zero, and totals that fit in 64 bits"
+
+  fn stand_in(self) -> Map<Text, List<SavedRun>> {
+    Map.of_pairs(@lines.map((id, units) => (copy id, units.saved())))
+  }
+
+  fn from_stand_in(take saved: Map<Text, List<SavedRun>>) -> Portion? {
+    var lines = Map<Text, Units>(), quantity = 0, gross = 0
+    for id, runs in saved {
+      // These are the totals that `spread` checks, and no sum over a portion is larger.
+      for run in runs {
+        quantity = try quantity.checked_add(run.count)
+        gross = try gross.checked_add(try run.value.checked_mul(run.count))
+        for share in run.shares {
+          if share.amount > 0 {
+            gross = try gross.checked_add(try share.amount.checked_mul(run.count))
+          }
+        }
+      }
+
+      lines[id] = try Units.restore(runs)
+    }
+
+    Portion { lines }
+  }
 }
 
 // The claims are written in terms of these definitions, which are never compiled.

@@ -4,6 +4,7 @@
 // on the first units. An adjustment moves the place where the odd cents end, and so cuts at most
 // one run in two. This also keeps the rounding of many adjustments from piling up on one unit.
 
+import json { Json }
 import ./amounts { Amount, Quantity }
 
 // What one adjustment adds to one unit. A reduction's amount is negative.
@@ -191,6 +192,30 @@ internal fn Units.split_off(edit self, count: Quantity) -> Units {
 
   @runs = kept
   Units { runs: taken }
+}
+
+// A run as it's saved. Its net follows from the rest.
+pub data SavedRun { count: RunLength, value: Amount, shares: List<Share> }
+pub SavedRun is Json { is_saved = true }
+
+internal fn Units.saved(self) -> List<SavedRun> {
+  @runs.map(run => SavedRun { count: run.count, value: run.value, shares: run.shares })
+}
+
+// Applies each saved share again. Returns none if one takes a unit below zero, or out of range.
+internal fn Units.restore(saved: [SavedRun]) -> Units? {
+  var runs = List<Run>()
+  for SavedRun { count, value, shares } in saved {
+    var run = Run.new(count, value)
+    for share in shares {
+      net = try Amount.of(try run.net.checked_add(share.amount))
+      run = run.adjusted(count, share.adjustment, net)
+    }
+
+    runs.push(run)
+  }
+
+  Units { runs }
 }
 
 // The claims are written in terms of these definitions, which are never compiled.

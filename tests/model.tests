@@ -1,6 +1,7 @@
 // Compares the package with a slow model, which keeps every unit apart and deals single cents.
 
 import apportion { Adjustment, Basis, Kind, Line, Percent, Pick, Portion, Units }
+import json
 import random
 
 // A unit's shares are in the order of the adjustments, with a 0 for each that it has no part in.
@@ -206,6 +207,7 @@ test "pieces of pieces are proportional, and have just the order's units" (seed:
       }
     }
 
+    expect json.decode<Portion>(json.encode(piece)) == piece
     pieces.push(piece)
     expect census(pieces, adjustments) == census([order], adjustments)
   }
@@ -235,7 +237,8 @@ test "numbers of any size are spread and split exactly, or refused" (
     return
   }
 
-  var rest = copy order
+  var rest = json.decode<Portion>(json.encode(order))
+  expect rest == order
   piece = rest.split_off(lines.map(line => Pick { line: line.id, quantity: line.quantity / 3 }))
   expect piece.net() + rest.net() == order.net()
   expect order.value() + adjustments.sum(each => order.share_of(each.id)) == order.net()
