@@ -1,0 +1,48 @@
+// Spreads and splits an order that's far larger than a real one, to catch work that grows with the
+// number of units or with the square of the number of lines.
+
+import apportion { Adjustment, Basis, Line, Pick }
+
+const line_count = 50_000
+
+fn large_lines() -> List<Line> {
+  List.filled_by(line_count, at => Line {
+    id: "line {at}",
+    quantity: 1 + at * 7919 % 1_000_000,
+    value: :per_unit(1 + at * 31 % 5000),
+    unit_weight: at % 700,
+  })
+}
+
+// Each line has a reduction of its own, and then some adjustments cover them all. The reductions
+// among those are large enough to take many lines to zero.
+fn large_adjustments() -> List<Adjustment> {
+  own = List.filled_by(line_count, at => Adjustment {
+    id: "own {at}",
+    kind: :reduction,
+    amount: :fixed(at),
+    scope: :only(["line {at}"]),
+  })
+
+  own + List.filled_by(9, at => Adjustment {
+    id: "all {at}",
+    kind: if at % 2 == 0 { :reduction } else { :charge },
+    amount: :percent(30),
+    basis: Basis.all[at % 3],
+  })
+}
+
+fn main() {
+  lines = large_lines()
+  start = Clock.monotonic()
+  (order, _) = apportion.spread(lines, large_adjustments())
+  Console.print("spread {order.quantity()} units in {Clock.monotonic() - start}")
+
+  var rest = copy order, refunded = 0
+  for line in lines {
+    refunded += rest.split_off([Pick { line: line.id, quantity: line.quantity / 3 }]).net()
+  }
+
+  if refunded + rest.net() != order.net() { panic("the pieces don't add back to the order") }
+  Console.print("split off {lines.size} pieces by {Clock.monotonic() - start}")
+}
