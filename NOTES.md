@@ -21,3 +21,14 @@
 5. A split takes just the units that were asked for. No unit is split off twice, and a split that's
    refused changes nothing.
 6. Rounding favors nobody by as much as a cent: not a line, not a unit and not a piece.
+
+## Other rules
+- A scope is a set: the order of its ids, and any repeats, make no difference. It may be empty.
+- A line may have a quantity of 0. It bears nothing.
+- Picks of the same line add up. A piece has just the lines that were picked, in the order of the
+  picks, and a line that's emptied stays in the rest with no units.
+- Two splits of one unit each can differ by a cent from one split of two. Over many small splits
+  such cents can build up, but never past what the line was paid.
+- A run lists no share of 0.
+- An order is too large if its quantity, its weight, or its value with all of its charges is over
+  2^63 - 1, whatever its reductions, or if a percentage comes to more than that.

@@ -113,3 +113,11 @@ test "totals may reach the largest Int, but not pass it" {
   expect spread([huge, Line { id: "pen", quantity: 1, value: :total(0) }], []) fails :too_large
   expect spread([Line { ..huge, quantity: 1 }, cart[0]], []) fails :too_large
 }
+
+test "a refusal names what's wrong" {
+  expect "{SpreadError.unknown_line("coupon", "pen")}"
+    == "'coupon' covers 'pen', which isn't a line"
+  expect "{SpreadError.no_weight("freight", "pen")}"
+    == "'freight' goes by weight, but line 'pen' has none"
+  expect "{SplitError.too_few("mug", 1)}" == "line 'mug' has only 1 unit to split off"
+}
