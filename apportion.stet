@@ -253,7 +253,8 @@ pub spec fn is_accounted_for(
   unused: Map<Text, Amount>,
   adjustment: Adjustment,
 ) -> Bool {
-  used = adjustment.kind.sign * grand_total(order, :share(adjustment.id))
+  added = grand_total(order, :share(adjustment.id))
+  used = if adjustment.kind is :charge { added } else { -added }
   adds_up = if adjustment.amount is :fixed(amount) {
     used + (unused.get(adjustment.id) else 0) == amount
   } else {
