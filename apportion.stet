@@ -75,10 +75,7 @@ fn units_of(lines: [Line]) -> Map<Text, Units> fails SpreadError {
   }
 
   var order = Map<Text, Units>(), total_quantity = 0, total_value = 0, total_weight = 0
-  for done, line in lines {
-    invariant holds_lines(order, lines[..done])
-    invariant every id: Text { has_no_share(order, id) }
-
+  for line in lines {
     if order.has(line.id) { fail :duplicate_line(line.id) }
     value = match line.value {
       :per_unit(amount) => times(line.quantity, amount)

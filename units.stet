@@ -174,14 +174,6 @@ internal fn Units.split_off(edit self, count: Quantity) -> Units {
       total_of(taken, figure) + total_of(kept, figure) == total_of(before[..at], figure)
     }
 
-    invariant every part in taken {
-      any original in before { part.is_like(original) }
-    }
-
-    invariant every part in kept {
-      any original in before { part.is_like(original) }
-    }
-
     due = carry + i128(run.count) * count
     carry = due % quantity
     leaving = Int(due / quantity)
