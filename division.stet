@@ -32,6 +32,7 @@ pub fn divide(amount: Amount, stakes: [Stake]) -> List<Int> {
 fn pour(amount: Amount, take measures: List<Int>, rooms: [Int], edit shares: [Int]) -> Amount {
   require measures.size == shares.size, rooms.size == shares.size
   proved require every at in 0..shares.size { measures[at] >= 0 and 0 <= shares[at] <= rooms[at] }
+  claim terminates
   claim every at in 0..shares.size { 0 <= shares[at] <= rooms[at] }
   claim shares.sum() + result == (old shares).sum() + amount
   claim result == 0
