@@ -20,13 +20,17 @@
 4. However the whole is split up, the pieces add back to every line and every adjustment exactly.
 5. A split takes just the units that were asked for. No unit is split off twice, and a split that's
    refused changes nothing.
-6. Rounding favors nobody by as much as a cent: not a line, not a unit and not a piece.
+6. For each adjustment, each line's share and each unit's is less than a cent from its exact share.
+   For each line of each split, the piece's value, net and shares are less than a cent from their
+   exact part of what it's split from.
 
 ## Other rules
 - A scope is a set: the order of its ids, and any repeats, make no difference. It may be empty.
 - A line may have a quantity of 0. It bears nothing.
 - Picks of the same line add up. A piece has just the lines that were picked, in the order of the
   picks, and a line that's emptied stays in the rest with no units.
+- Rounding can add up over several adjustments, and over the lines of a piece. Nothing evens that
+  out, since a line's refund shouldn't depend on what else comes back with it.
 - Two splits of one unit each can differ by a cent from one split of two. Over many small splits
   such cents can build up, but never past what the line was paid.
 - A run lists no share of 0.

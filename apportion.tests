@@ -39,6 +39,17 @@ test "an adjustment by value goes by what the earlier ones left" {
   expect last_shares(cart, stacked) == [-100, -100, -10]
 }
 
+test "each adjustment is rounded by itself, so its odd cent can go to the same line every time" {
+  twins = ["left", "right"].map(id => Line { id, quantity: 1, value: :per_unit(500) })
+  fees = List.filled_by(10, at => charge("fee {at}", 101, basis: :count))
+  (order, _) = spread(twins, fees)
+  for fee in fees {
+    expect order.lines.map((_, line) => line.share_of(fee.id)) == [51, 50]
+  }
+
+  expect order.lines.map((_, line) => line.net()) == [1010, 1000]
+}
+
 test "a scope is the same however it's listed" {
   expect last_shares(cart, [charge("a", 2, :only(["card", "mug", "card"]), :count)]) == [2, 0, 0]
 }

@@ -64,3 +64,15 @@ test "half of a cheap line is refunded half of its price" {
   ).0
   expect order.split_off([pick("screw", count)]).net() == count / 2
 }
+
+test "a line's refund doesn't depend on what else comes back with it" {
+  lines = List.filled_by(200, at => Line { id: "pair {at}", quantity: 2, value: :total(1001) })
+  (order, _) = apportion.spread(lines, [])
+  var rest = copy order
+  piece = rest.split_off(lines.map(line => pick(line.id, 1)))
+  expect piece.net() == 1002_00 and rest.net() == 1000_00
+  for line in lines {
+    var whole = copy order
+    expect whole.split_off([pick(line.id, 1)]).lines[line.id] == piece.lines[line.id]
+  }
+}
