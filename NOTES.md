@@ -34,5 +34,8 @@
 - Two splits of one unit each can differ by a cent from one split of two. Over many small splits
   such cents can build up, but never past what the line was paid.
 - A run lists no share of 0.
+- A saved portion is refused if a line's units are uneven in a way that the package never writes:
+  two are over a cent apart in value, net or a share, those with the odd cent of one of these aren't
+  side by side (counting the last as next to the first), or a dearer one follows a cheaper one.
 - An order is too large if its quantity, its weight, or its value with all of its charges is over
   2^63 - 1, whatever its reductions, or if a percentage comes to more than that.

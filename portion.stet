@@ -137,7 +137,7 @@ fn Portion.counts_to_take(self, picks: [Pick]) -> Map<Text, Quantity> fails Spli
 
 // A portion can be saved as JSON, and split when it's read back.
 pub Portion is StandIn {
-  rejection = "must have no unit below zero, and totals that fit in 64 bits"
+  rejection = "must have even units, none below zero, and totals that fit in 64 bits"
 
   fn stand_in(self) -> Map<Text, List<SavedRun>> {
     Map.of_pairs(@lines.map((id, units) => (copy id, units.saved())))

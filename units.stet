@@ -6,6 +6,7 @@
 
 import json { Json }
 import ./amounts { Amount, Quantity }
+import ./evenness
 
 // What one adjustment adds to one unit. A reduction's amount is negative.
 pub data Share { adjustment: Text, amount: Int }
@@ -194,7 +195,8 @@ internal fn Units.saved(self) -> List<SavedRun> {
   @runs.map(run => SavedRun { count: run.count, value: run.value, shares: run.shares })
 }
 
-// Applies each saved share again. Returns none if one takes a unit below zero, or out of range.
+// Applies each saved share again. Returns none if one takes a unit below zero or out of range, or
+// if the units are uneven, since they couldn't be split fairly.
 internal fn Units.restore(saved: [SavedRun]) -> Units? {
   var runs = List<Run>()
   for SavedRun { count, value, shares } in saved {
@@ -207,6 +209,7 @@ internal fn Units.restore(saved: [SavedRun]) -> Units? {
     runs.push(run)
   }
 
+  if not evenness.has_even_prices(runs) or not evenness.has_even_shares(runs) { return none }
   Units { runs }
 }
 
@@ -226,8 +229,12 @@ pub spec fn Run.figure(self, figure: Figure) -> Int {
     :quantity => 1
     :value => @value
     :net => @net
-    :share(id) => @shares.sum(share => if share.adjustment == id { share.amount } else { 0 })
+    :share(id) => sum_for(@shares, id)
   }
+}
+
+pub spec fn sum_for(shares: [Share], adjustment: Text) -> Int {
+  shares.sum(share => if share.adjustment == adjustment { share.amount } else { 0 })
 }
 
 spec fn Run.is_like(self, other: Run) -> Bool { @value == other.value and @shares == other.shares }

@@ -45,6 +45,34 @@ test "saved totals that would overflow are refused" {
   expect not is_readable([saved_run(1, most, []), saved_run(1, 1, [])])
 }
 
+// Returns runs of one unit each, which are given as a value and the shares of "a" and "b".
+fn saved_units(units: [(Int, Int, Int)]) -> List<Text> {
+  units.map(((value, a, b)) => {
+    shares = [("a", a), ("b", b)]
+      .filter(share => share.1 != 0)
+      .map(((id, amount)) => "\{\"adjustment\":\"{id}\",\"amount\":{amount}}")
+    "\{\"count\":1,\"value\":{value},\"shares\":[{shares.join(",")}]}"
+  })
+}
+
+// A split of any of those that are refused could be a cent or more from its exact part.
+test "saved units that are uneven are refused" {
+  expect is_readable(saved_units([(6, 0, 0), (5, 1, 0), (5, 0, 1), (5, 0, 0)]))
+  expect not is_readable(saved_units([(1000, 0, 0), (0, 0, 0)]))
+  expect not is_readable(saved_units([(7, -2, 0), (5, 0, 0)]))
+  expect not is_readable(saved_units([(5, 1, 1), (5, 0, 0)]))
+  expect not is_readable(saved_units([(5, 1, -1), (5, -1, 1)]))
+
+  // These differ by only a cent, but half of the units would take both of the odd cents.
+  expect not is_readable(saved_units([(6, 0, 0), (5, 0, 0), (6, 0, 0), (5, 0, 0)]))
+  expect not is_readable(saved_units([(5, 1, 0), (5, 0, 1), (5, 1, 0), (5, 0, 1)]))
+}
+
+test "a saved line has its dearer units first" {
+  expect is_readable(saved_units([(6, 0, 0), (5, 0, 0)]))
+  expect not is_readable(saved_units([(5, 0, 0), (6, 0, 0)]))
+}
+
 test "a line that's saved twice is refused" {
   expect json.try_decode<Portion>(`{"mug":[],"mug":[]}`) is none
 }
