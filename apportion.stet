@@ -114,7 +114,7 @@ fn apply(
   adjustment: Adjustment,
   amount: Amount,
 ) -> Amount fails SpreadError {
-  proved require order.size == lines.size
+  proved require order.size == lines.size, has_no_share(order, adjustment.id)
   claim if succeeds { result <= amount }
   claim order.keys() == (old order).keys()
 
@@ -151,6 +151,10 @@ fn apply(
   covered = positions_in_scope(order, adjustment)
   stakes = covered.map(at => stake_of(lines[at], order.value_at(at), adjustment, amount))
   shares = division.divide(amount, stakes)
+  prove if shares.sum() < amount {
+    every index in 0..covered.size { shares[index] == stakes[index].room }
+  }
+
   for index, at in covered {
     invariant order.keys() == (old order).keys()
     invariant every other in 0..order.size {
@@ -172,6 +176,10 @@ fn apply(
     }
 
     order.value_at(at).adjust(adjustment.id, adjustment.kind.sign * shares[index])
+  }
+
+  prove every at in covered {
+    shares.sum() == amount or room_in(order.value_at(at), adjustment.kind, amount) == 0
   }
 
   amount - shares.sum()

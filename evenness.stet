@@ -72,6 +72,7 @@ fn add_rises(edit rises: Map<Text, i128>, from: Run, to: Run) {
 // Going round the runs and back to the first, the figure goes up just once, by a cent, if at all.
 // So the units differ by at most a cent, and those with the odd cent are side by side.
 pub spec fn is_even(runs: [Run], figure: Figure) -> Bool {
+  opaque
   rise(runs, figure) + max(fall(runs, figure), 0) <= 1
 }
 

@@ -4,9 +4,11 @@
 // on the first units. An adjustment moves the place where the odd cents end, and so cuts at most
 // one run in two. This also keeps the rounding of many adjustments from piling up on one unit.
 
+part proofs/units
+
 import json { Json }
-import ./amounts { Amount, Quantity }
-import ./evenness
+import ./amounts { Amount, Quantity, is_near }
+import ./evenness { fall, is_even, rise }
 
 // What one adjustment adds to one unit. A reduction's amount is negative.
 pub data Share { adjustment: Text, amount: Int }
@@ -38,6 +40,7 @@ pub fn Run.share_of(self, adjustment: Str) -> Int {
 // Returns `count` of these units, each with whatever share of an adjustment brings it to `net`.
 fn Run.adjusted(take self, count: RunLength, adjustment: Str, net: Amount) -> Run {
   claim result.count == count and result.net == net
+  claim result.is_adjusted(old self, adjustment)
   claim every figure: Figure {
     result.figure(figure) == (old self).figure(figure) + figure.part_of(adjustment, net - old @net)
   }
@@ -50,6 +53,10 @@ fn Run.adjusted(take self, count: RunLength, adjustment: Str, net: Amount) -> Ru
 
 // The units that an order, or a piece of one, has of a line.
 pub type Units { pub readonly runs: List<Run> }
+  claim every figure: Figure { is_even(@runs, figure) }
+
+  // The dearer units come first.
+  claim rise(@runs, :net) == 0
 
 // Returns units that share `value` evenly.
 internal fn Units.new(quantity: Quantity, value: Amount) -> Units {
@@ -99,6 +106,7 @@ pub fn Units.share_of(self, adjustment: Str) -> Int {
 // Deals the line's share of an adjustment out to its units.
 internal fn Units.adjust(edit self, adjustment: Str, amount: Int) {
   proved require @total(:net) + amount >= 0, @total(:quantity) > 0 or amount == 0
+  proved require @total(:share(adjustment)) == 0
   claim every figure: Figure {
     @total(figure) == (old self).total(figure) + figure.part_of(adjustment, amount)
   }
@@ -119,11 +127,18 @@ internal fn Units.adjust(edit self, adjustment: Str, amount: Int) {
           + figure.part_of(adjustment, total_of(runs, :net) - total_of(before[..at], :net))
     }
 
+    invariant is_dealt(runs, before[..at], adjustment)
+    invariant has_odd_cents_first(runs, each_unit, odd_cents > 0)
+
     dearer = min(odd_cents, run.count)
     odd_cents -= dearer
+    spec dealt = runs
     push_adjusted(edit runs, run, adjustment, each_unit, dearer)
+    prove total_of(runs, :quantity) == total_of(dealt, :quantity) + run.count
+    prove total_of(runs, :net) == total_of(dealt, :net) + run.count * each_unit + dearer
   }
 
+  proof dealing_is_even(runs, before, adjustment)
   @runs = runs
 }
 
@@ -140,6 +155,14 @@ fn push_adjusted(
   claim every figure: Figure {
     total_of(runs, figure)
       == total_of(old runs + [old run], figure) + figure.part_of(adjustment, change)
+  }
+
+  claim every done: List<Run> {
+    if is_dealt(old runs, done, adjustment) { is_dealt(runs, done + [old run], adjustment) }
+  }
+
+  claim if has_odd_cents_first(old runs, net, dearer > 0) {
+    has_odd_cents_first(runs, net, dearer == old run.count)
   }
 
   cheaper = run.count - dearer
@@ -175,6 +198,8 @@ internal fn Units.split_off(edit self, count: Quantity) -> Units {
       total_of(taken, figure) + total_of(kept, figure) == total_of(before[..at], figure)
     }
 
+    invariant is_selection(taken, before[..at]) and is_selection(kept, before[..at])
+
     due = carry + i128(run.count) * count
     carry = due % quantity
     leaving = Int(due / quantity)
@@ -183,6 +208,8 @@ internal fn Units.split_off(edit self, count: Quantity) -> Units {
     if staying > 0 { kept.push(Run { ..run, count: staying }) }
   }
 
+  proof selection_is_even(taken, before)
+  proof selection_is_even(kept, before)
   @runs = kept
   Units { runs: taken }
 }
@@ -238,6 +265,23 @@ pub spec fn sum_for(shares: [Share], adjustment: Text) -> Int {
 }
 
 spec fn Run.is_like(self, other: Run) -> Bool { @value == other.value and @shares == other.shares }
+
+// Whether this is `was`, with whatever share of an adjustment brings it to its net.
+pub spec fn Run.is_adjusted(self, was: Run, adjustment: Str) -> Bool {
+  @value == was.value
+    and if @net == was.net {
+      @shares == was.shares
+    } else {
+      @shares == was.shares + [Share { adjustment, amount: @net - was.net }]
+    }
+}
+
+// Each unit's figure is less than a cent from an equal part of the total.
+pub spec fn Units.shares_equally(self, figure: Figure) -> Bool {
+  every run in @runs {
+    is_near(run.figure(figure), @total(figure), @total(:quantity))
+  }
+}
 
 pub spec fn Units.total(self, figure: Figure) -> Int { total_of(@runs, figure) }
 

@@ -1,0 +1,157 @@
+// Why a line's units stay even, whatever is dealt to them or split from them.
+
+part of units
+
+// Each even unit is less than a cent from an equal part of their total.
+pub proof fn units_share_equally(units: Units, figure: Figure) {
+  claim units.shares_equally(figure)
+
+  prove every at in 0..units.runs.size {
+    is_near(units.runs[at].figure(figure), units.total(figure), units.total(:quantity))
+  } by {
+    even_is_near(units.runs, figure, at)
+  }
+}
+
+proof fn even_is_near(runs: [Run], figure: Figure, at: Int) {
+  require is_even(runs, figure), 0 <= at < runs.size
+  claim is_near(runs[at].figure(figure), total_of(runs, figure), total_of(runs, :quantity))
+
+  own = runs[at].figure(figure)
+  prove every other in 0..runs.size { -1 <= runs[other].figure(figure) - own <= 1 } by {
+    gap_is_within_rise(runs, figure, min(at, other), max(at, other))
+  }
+
+  total_is_near(runs, figure, own)
+}
+
+proof fn gap_is_within_rise(runs: [Run], figure: Figure, first: Int, second: Int) {
+  require 0 <= first <= second < runs.size
+  decreases runs.size
+
+  spec gap = runs[second].figure(figure) - runs[first].figure(figure)
+  claim gap <= rise(runs, figure) and -gap <= rise(runs, figure) + fall(runs, figure)
+
+  last = runs.size - 1
+  if first < last {
+    gap_is_within_rise(runs[..last], figure, first, min(second, last - 1))
+  }
+}
+
+proof fn total_is_near(runs: [Run], figure: Figure, own: Int) {
+  require every run in runs { -1 <= run.figure(figure) - own <= 1 }
+
+  spec gap = own * total_of(runs, :quantity) - total_of(runs, figure)
+  spec others = total_of(runs, :quantity)
+    - if runs.any(run => run.figure(figure) == own) { 1 } else { 0 }
+  claim -others <= gap <= others
+
+  if runs.size > 0 { total_is_near(runs[..runs.size - 1], figure, own) }
+}
+
+// Each run's net is `net` or a cent more, and those with more come first. All of them have it, if
+// there are odd cents to come.
+spec fn has_odd_cents_first(runs: [Run], net: Int, has_more: Bool) -> Bool {
+  opaque
+  runs.is_empty()
+    or (rise(runs, :net) == 0
+      and runs[0].net <= net + 1
+      and runs[runs.size - 1].net >= net + if has_more { 1 } else { 0 })
+}
+
+// Whether `runs` are the runs of `before`, in order, each adjusted whole or in parts.
+spec fn is_dealt(runs: [Run], before: [Run], adjustment: Str) -> Bool {
+  opaque
+  if runs.is_empty() or before.is_empty() { return runs.is_empty() and before.is_empty() }
+  last = runs.size - 1
+  runs[last].is_adjusted(before[before.size - 1], adjustment)
+    and (is_dealt(runs[..last], before[..before.size - 1], adjustment)
+      or is_dealt(runs[..last], before, adjustment))
+}
+
+proof fn dealing_is_even(runs: [Run], before: [Run], adjustment: Str) {
+  require is_dealt(runs, before, adjustment)
+  require every figure: Figure { is_even(before, figure) }
+  require rise(before, :net) == 0, total_of(before, :share(adjustment)) == 0
+  require rise(runs, :net) == 0, is_even(runs, :net)
+  claim every figure: Figure { is_even(runs, figure) }
+
+  prove every at in 0..before.size { before[at].figure(:share(adjustment)) == 0 } by {
+    even_is_near(before, :share(adjustment), at)
+  }
+
+  prove every figure: Figure { is_even(runs, figure) } by {
+    rise_after_dealing(runs, before, adjustment, figure)
+    prove is_even(before, :net) and is_even(before, figure)
+  }
+}
+
+// The new share is the new net less the old one, so it only goes up where the old net went down.
+proof fn rise_after_dealing(runs: [Run], before: [Run], adjustment: Str, figure: Figure) {
+  require is_dealt(runs, before, adjustment), rise(before, :net) == 0, rise(runs, :net) == 0
+  require every run in before { run.figure(:share(adjustment)) == 0 }
+  decreases runs.size
+  claim if figure is :share(id) and id == adjustment {
+    rise(runs, figure) <= fall(before, :net)
+      and fall(runs, figure) == fall(runs, :net) - fall(before, :net)
+  } else {
+    figure is :net
+      or (rise(runs, figure) == rise(before, figure) and fall(runs, figure) == fall(before, figure))
+  }
+
+  if runs.size > 1 {
+    earlier = runs[..runs.size - 1]
+    source = if is_dealt(earlier, before, adjustment) { before } else { before[..before.size - 1] }
+    rise_after_dealing(earlier, source, adjustment, figure)
+    adjusting_adds_a_share(runs[runs.size - 1], before[before.size - 1], adjustment, figure)
+    adjusting_adds_a_share(earlier[earlier.size - 1], source[source.size - 1], adjustment, figure)
+  }
+}
+
+pub proof fn adjusting_adds_a_share(run: Run, was: Run, adjustment: Str, figure: Figure) {
+  require run.is_adjusted(was, adjustment)
+  claim run.figure(figure) == was.figure(figure) + figure.part_of(adjustment, run.net - was.net)
+}
+
+// Whether `runs` are like some of the runs of `all`, and in the same order.
+spec fn is_selection(runs: [Run], all: [Run]) -> Bool {
+  opaque
+  if runs.is_empty() or all.is_empty() { return runs.is_empty() }
+  earlier = all[..all.size - 1]
+  is_selection(runs, earlier)
+    or (runs[runs.size - 1].is_like(all[all.size - 1])
+      and is_selection(runs[..runs.size - 1], earlier))
+}
+
+proof fn selection_is_even(runs: [Run], all: [Run]) {
+  require is_selection(runs, all), rise(all, :net) == 0
+  require every figure: Figure { is_even(all, figure) }
+  claim every figure: Figure { is_even(runs, figure) }
+  claim rise(runs, :net) == 0
+
+  prove every figure: Figure { is_even(runs, figure) } by { rise_of_selection(runs, all, figure) }
+
+  rise_of_selection(runs, all, :net)
+}
+
+// Leaving runs out never makes more of a climb from the first run to the last.
+proof fn rise_of_selection(runs: [Run], all: [Run], figure: Figure) {
+  require is_selection(runs, all)
+  decreases all.size
+  claim runs.is_empty()
+    or (all.size > 0
+      and max(runs[0].figure(figure) - all[0].figure(figure), 0)
+          + rise(runs, figure)
+          + max(all[all.size - 1].figure(figure) - runs[runs.size - 1].figure(figure), 0)
+        <= rise(all, figure))
+
+  if runs.size > 0 {
+    earlier = all[..all.size - 1]
+    if is_selection(runs, earlier) {
+      rise_of_selection(runs, earlier, figure)
+    } else {
+      prove runs[runs.size - 1].figure(figure) == all[all.size - 1].figure(figure)
+      rise_of_selection(runs[..runs.size - 1], earlier, figure)
+    }
+  }
+}
