@@ -1,7 +1,7 @@
 // An order whose adjustments have been spread, or any piece of one.
 
 import ./amounts { Amount, Quantity }
-import ./units { Figure, SavedRun, Units }
+import ./units { Figure, Run, SavedRun, Units }
 
 // The units of each line, by the line's id.
 pub type Portion { pub readonly lines: Map<Text, Units> }
@@ -81,6 +81,23 @@ pub fn Portion.split_off(edit self, picks: [Pick]) -> Portion fails SplitError {
     }
   }
 
+  // So do their units: each has just the value and the shares that it had, on one side or the
+  // other.
+  claim if succeeds {
+    every line: Text {
+      every unit: Run {
+        result.count_like(line, unit) + @count_like(line, unit) == (old self).count_like(line, unit)
+      }
+    }
+  }
+
+  // Each line of the piece is less than a cent from its exact part, in value, net and every share.
+  claim if succeeds {
+    every line, units in result.lines {
+      (old @lines).get(line) is some(whole) and units.is_fair_part_of(whole)
+    }
+  }
+
   counts = @counts_to_take(picks)
   var piece = Map<Text, Units>()
   for line, count in counts {
@@ -95,6 +112,16 @@ pub fn Portion.split_off(edit self, picks: [Pick]) -> Portion fails SplitError {
 
     invariant every figure: Figure {
       grand_total(piece, figure) + @total(figure) == (old self).total(figure)
+    }
+
+    invariant every id, units in piece {
+      every unit: Run {
+        units.count_like(unit) + @count_like(id, unit) == (old self).count_like(id, unit)
+      }
+    }
+
+    invariant every id, units in piece {
+      (old @lines).get(id) is some(whole) and units.is_fair_part_of(whole)
     }
 
     piece[line] = @lines[line].split_off(count)
@@ -174,6 +201,10 @@ pub spec fn grand_total(lines: Map<Text, Units>, figure: Figure) -> Int {
 
 pub spec fn Portion.line_total(self, line: Text, figure: Figure) -> Int {
   if @lines.get(line) is some(units) { units.total(figure) } else { 0 }
+}
+
+pub spec fn Portion.count_like(self, line: Text, unit: Run) -> Int {
+  if @lines.get(line) is some(units) { units.count_like(unit) } else { 0 }
 }
 
 pub spec fn picked(picks: [Pick], line: Text) -> Int {

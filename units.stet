@@ -186,6 +186,12 @@ internal fn Units.split_off(edit self, count: Quantity) -> Units {
     any original in old @runs { run.is_like(original) }
   }
 
+  claim every unit: Run {
+    result.count_like(unit) + @count_like(unit) == (old self).count_like(unit)
+  }
+
+  claim result.is_fair_part_of(old self)
+
   if count == 0 { return Units { runs: [] } }
   quantity = @quantity()
   var taken = List<Run>(), kept = List<Run>(), carry = i128(quantity / 2)
@@ -198,7 +204,15 @@ internal fn Units.split_off(edit self, count: Quantity) -> Units {
       total_of(taken, figure) + total_of(kept, figure) == total_of(before[..at], figure)
     }
 
+    invariant every unit: Run {
+      alike_in(taken, unit) + alike_in(kept, unit) == alike_in(before[..at], unit)
+    }
+
     invariant is_selection(taken, before[..at]) and is_selection(kept, before[..at])
+    invariant is_carried(taken, before[..at], count, quantity, carry)
+
+    spec taken_before = taken
+    spec carry_before = carry
 
     due = carry + i128(run.count) * count
     carry = due % quantity
@@ -206,10 +220,21 @@ internal fn Units.split_off(edit self, count: Quantity) -> Units {
     staying = run.count - leaving
     if leaving > 0 { taken.push(Run { ..run, count: leaving }) }
     if staying > 0 { kept.push(Run { ..run, count: staying }) }
+    proof carrying_goes_on(
+      before[..at + 1],
+      taken_before,
+      taken,
+      leaving,
+      count,
+      quantity,
+      carry_before,
+      carry,
+    )
   }
 
   proof selection_is_even(taken, before)
   proof selection_is_even(kept, before)
+  proof carrying_is_fair(taken, before, count, quantity, carry)
   @runs = kept
   Units { runs: taken }
 }
@@ -281,6 +306,21 @@ pub spec fn Units.shares_equally(self, figure: Figure) -> Bool {
   every run in @runs {
     is_near(run.figure(figure), @total(figure), @total(:quantity))
   }
+}
+
+// Each figure of these units is less than a cent from their exact part of the whole's.
+pub spec fn Units.is_fair_part_of(self, whole: Units) -> Bool {
+  opaque
+  @runs.is_empty() or every figure: Figure {
+    is_near(@total(figure), whole.total(figure) * @total(:quantity), whole.total(:quantity))
+  }
+}
+
+// How many of the units have just the value and the shares of `unit`.
+pub spec fn Units.count_like(self, unit: Run) -> Int { alike_in(@runs, unit) }
+
+spec fn alike_in(runs: [Run], unit: Run) -> Int {
+  runs.sum(run => if run.is_like(unit) { run.count } else { 0 })
 }
 
 pub spec fn Units.total(self, figure: Figure) -> Int { total_of(@runs, figure) }

@@ -155,3 +155,84 @@ proof fn rise_of_selection(runs: [Run], all: [Run], figure: Figure) {
     }
   }
 }
+
+// What a split has taken from the runs that are `done` is as near as it should be, in every figure.
+spec fn is_carried(taken: [Run], done: [Run], count: Int, quantity: Int, carry: Int) -> Bool {
+  opaque
+  every figure: Figure { is_carried_in(figure, taken, done, count, quantity, carry) }
+}
+
+// A run's rounding is the carry that it got less the one that it passed on. So those of two runs in
+// a row cancel, unless the figure steps between them, and then they leave under a cent per cent.
+spec fn is_carried_in(
+  figure: Figure,
+  taken: [Run],
+  done: [Run],
+  count: Int,
+  quantity: Int,
+  carry: Int,
+) -> Bool {
+  if done.is_empty() { return taken.is_empty() and carry == quantity / 2 }
+  excess = total_of(taken, figure) * quantity - total_of(done, figure) * count
+  at_ends = quantity / 2 * done[0].figure(figure) - carry * done[done.size - 1].figure(figure)
+  up = rise(done, figure)
+  down = up + fall(done, figure)
+  -down * (quantity - 1) <= excess - at_ends <= up * (quantity - 1)
+}
+
+proof fn carrying_goes_on(
+  done: [Run],
+  taken_before: [Run],
+  taken: [Run],
+  leaving: Int,
+  count: Int,
+  quantity: Int,
+  carry_before: Int,
+  carry: Int,
+) {
+  require done.size > 0, 0 <= carry_before < quantity
+  require is_carried(taken_before, done[..done.size - 1], count, quantity, carry_before)
+  require leaving * quantity + carry == carry_before + done[done.size - 1].count * count
+  require every figure: Figure {
+    total_of(taken, figure)
+      == total_of(taken_before, figure) + leaving * done[done.size - 1].figure(figure)
+  }
+
+  claim is_carried(taken, done, count, quantity, carry)
+
+  earlier = done[..done.size - 1]
+  run = done[done.size - 1]
+  prove every figure: Figure { is_carried_in(figure, taken, done, count, quantity, carry) } by {
+    prove is_carried_in(figure, taken_before, earlier, count, quantity, carry_before)
+    prove total_of(done, figure) == total_of(earlier, figure) + run.count * run.figure(figure)
+    prove total_of(taken, figure) * quantity - total_of(done, figure) * count
+      == total_of(taken_before, figure) * quantity
+        - total_of(earlier, figure) * count
+        + (carry_before - carry) * run.figure(figure)
+    if earlier.size > 0 {
+      step = run.figure(figure) - earlier[earlier.size - 1].figure(figure)
+      prove rise(done, figure) == rise(earlier, figure) + max(step, 0)
+      prove fall(done, figure) == fall(earlier, figure) - step
+      prove min(step, 0) * (quantity - 1) <= carry_before * step <= max(step, 0) * (quantity - 1)
+    }
+  }
+}
+
+proof fn carrying_is_fair(taken: [Run], all: [Run], count: Int, quantity: Int, carry: Int) {
+  require is_carried(taken, all, count, quantity, carry), quantity > 0, carry == quantity / 2
+  require every figure: Figure { is_even(all, figure) }
+  claim every figure: Figure {
+    is_near(total_of(taken, figure), total_of(all, figure) * count, quantity)
+  }
+
+  prove every figure: Figure {
+    is_near(total_of(taken, figure), total_of(all, figure) * count, quantity)
+  } by {
+    prove is_carried_in(figure, taken, all, count, quantity, carry)
+    prove is_even(all, figure)
+    prove 0 <= rise(all, figure) <= 1 and -1 <= fall(all, figure) <= 1
+    cases rise(all, figure) == 0
+    cases fall(all, figure) == 0
+    cases fall(all, figure) == 1
+  }
+}
