@@ -1,7 +1,9 @@
 // Divides one adjustment among the lines that it covers.
 
+part proofs/division
+
 import decimal
-import ./amounts { Amount, Quantity }
+import ./amounts { Amount, Quantity, is_near }
 
 // A line's value, count or weight, whichever the adjustment goes by.
 pub type Measure = Int where it >= 0
@@ -16,12 +18,18 @@ pub fn divide(amount: Amount, stakes: [Stake]) -> List<Int> {
   claim result.size == stakes.size
   claim every at, stake in stakes { 0 <= result[at] <= stake.room }
   claim result.sum() == min(amount, stakes.sum(stake => stake.room))
+  claim is_fair(allotments_of(stakes, result))
 
   var shares = List.filled(stakes.size, 0)
   rooms = stakes.map(stake => Int(stake.room))
+  spec nothing = shares
   left = pour(amount, stakes.map(stake => Int(stake.measure)), rooms, edit shares)
+  proof fair_by_measure(stakes, stakes.map(stake => Int(stake.measure)), rooms, nothing, shares)
   if left > 0 {
+    spec measured = shares
+    prove every at, stake in stakes { stake.measure > 0 or shares[at] == 0 }
     _ = pour(left, stakes.map(stake => Int(stake.quantity)), rooms, edit shares)
+    proof fair_by_count(stakes, stakes.map(stake => Int(stake.quantity)), rooms, measured, shares)
   }
 
   shares
@@ -37,6 +45,8 @@ fn pour(amount: Amount, take measures: List<Int>, rooms: [Int], edit shares: [In
   claim shares.sum() + result == (old shares).sum() + amount
   claim result == 0
     or every at in 0..shares.size { (old measures)[at] == 0 or shares[at] == rooms[at] }
+  claim every at in 0..shares.size { (old measures)[at] > 0 or shares[at] == (old shares)[at] }
+  claim is_poured(old measures, rooms, old shares, shares)
 
   // A line whose exact share is too much for it is filled and drops out, which raises the shares of
   // the others. Each pass is a step of Newton's method, so there are few, however many lines fill.
@@ -50,6 +60,8 @@ fn pour(amount: Amount, take measures: List<Int>, rooms: [Int], edit shares: [In
         and (measures[line] == (old measures)[line] or shares[line] == rooms[line])
     }
 
+    invariant has_filled(old measures, measures, rooms, old shares, shares, left, whole)
+
     whole_before = whole
     for at in 0..shares.size {
       invariant left >= 0 and whole == measures.sum()
@@ -59,6 +71,7 @@ fn pour(amount: Amount, take measures: List<Int>, rooms: [Int], edit shares: [In
           and (measures[line] == (old measures)[line] or shares[line] == rooms[line])
       }
 
+      invariant has_filled(old measures, measures, rooms, old shares, shares, left, whole)
       invariant whole <= whole_before
       invariant whole < whole_before or every line in 0..at {
         left * measures[line] <= (rooms[line] - shares[line]) * whole
@@ -66,6 +79,16 @@ fn pour(amount: Amount, take measures: List<Int>, rooms: [Int], edit shares: [In
 
       room = rooms[at] - shares[at]
       if i128(left) * measures[at] > i128(room) * whole {
+        proof filling_raises_the_rate(
+          old measures,
+          measures,
+          rooms,
+          old shares,
+          shares,
+          left,
+          whole,
+          at,
+        )
         shares[at] += room
         left -= room
         whole -= measures[at]
@@ -77,8 +100,66 @@ fn pour(amount: Amount, take measures: List<Int>, rooms: [Int], edit shares: [In
   }
 
   // A room is a whole number of cents, so a share that fits still does once it's rounded up.
+  proof filling_all_is_fair(old measures, measures, rooms, old shares, shares, left)
   parts = decimal.split_by_weights(left, measures) else return left
   prove every at, part in parts { 0 <= part <= rooms[at] - shares[at] }
+  spec filled = shares
   for at, part in parts { shares[at] += part }
+  proof splitting_the_rest_is_fair(old measures, measures, rooms, old shares, filled, parts, shares)
   0
+}
+
+// The claims are written in terms of these definitions, which are never compiled.
+
+// A line's stake in an adjustment, and the share that it got.
+pub spec data Allotment { measure: Int, quantity: Int, room: Int, share: Int }
+
+// So many `cents` for each `per` of measure. A rate by count is for the lines that have no measure,
+// and only applies once all the others are full.
+pub spec data Rate { cents: Int, per: Int, is_by_count: Bool }
+
+// The line's share at this rate before any rounding, times `rate.per`.
+pub spec fn Allotment.exact(self, rate: Rate) -> Int {
+  full = @room * rate.per
+  if not rate.is_by_count { return min(full, rate.cents * @measure) }
+  if @measure > 0 { full } else { min(full, rate.cents * @quantity) }
+}
+
+// At one rate for all the lines, their exact shares add up to what they got, and each got less than
+// a cent more or less than its own. Any such rate gives the same exact shares.
+pub spec fn is_fair(lines: [Allotment]) -> Bool {
+  opaque
+  any rate: Rate { is_fair_at(lines, rate) }
+}
+
+pub spec fn is_fair_at(lines: [Allotment], rate: Rate) -> Bool {
+  opaque
+  rate.cents >= 0
+    and rate.per > 0
+    and lines.sum(line => line.exact(rate) - line.share * rate.per) == 0
+    and every line in lines { is_near(line.share, line.exact(rate), rate.per) }
+}
+
+// The usual case, which needs no rate: if each line has room for its part of the whole by measure,
+// it got less than a cent more or less than that.
+pub spec fn is_proportional(lines: [Allotment]) -> Bool {
+  opaque
+  whole = lines.sum(line => line.measure)
+  total = lines.sum(line => line.share)
+  has_room = every line in lines {
+    line.measure >= 0 and line.quantity >= 0 and total * line.measure <= line.room * whole
+  }
+
+  whole <= 0
+    or not has_room
+    or every line in lines { is_near(line.share, total * line.measure, whole) }
+}
+
+pub spec fn allotments_of(stakes: [Stake], shares: [Int]) -> [Allotment] {
+  range_list(0, min(stakes.size, shares.size)).map(at => Allotment {
+    measure: stakes[at].measure,
+    quantity: stakes[at].quantity,
+    room: stakes[at].room,
+    share: shares[at],
+  })
 }
