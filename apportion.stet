@@ -3,6 +3,8 @@
 
 pub module
 
+part rules, proofs/apportion
+
 import ./amounts
 import ./division { Stake }
 import ./portion { grand_total }
@@ -39,8 +41,21 @@ pub fn spread(lines: [Line], adjustments: [Adjustment]) -> (Portion, Map<Text, A
   // The order has every line, with the quantity and the value that it was given.
   claim if succeeds { holds_lines(result.0.lines, lines) }
 
+  // Each adjustment is on the lines in its scope, but for a part that none of them could bear.
   claim if succeeds {
-    every adjustment in adjustments { is_accounted_for(result.0.lines, result.1, adjustment) }
+    every at, adjustment in adjustments {
+      is_accounted_for(
+        adjustment,
+        lines,
+        outcome_of(result.0.lines, result.1, adjustments[..at], adjustment.id),
+      )
+    }
+  }
+
+  claim if succeeds {
+    every id, cents in result.1 {
+      cents > 0 and adjustments.any(adjustment => adjustment.id == id)
+    }
   }
 
   var order = units_of(lines)
@@ -48,19 +63,26 @@ pub fn spread(lines: [Line], adjustments: [Adjustment]) -> (Portion, Map<Text, A
   var applied = Set<Text>(), unused = Map<Text, Amount>()
   for done, adjustment in adjustments {
     invariant holds_lines(order, lines)
-    invariant every earlier in adjustments[..done] {
-      applied.has(earlier.id) and is_accounted_for(order, unused, earlier)
-    }
-
-    invariant every id: Text {
-      applied.has(id) or (not unused.has(id) and has_no_share(order, id))
-    }
+    invariant is_spread(order, unused, lines, adjustments[..done])
+    invariant every id: Text { applied.has(id) == has_id(adjustments[..done], id) }
 
     if not applied.add(adjustment.id) { fail :duplicate_adjustment(adjustment.id) }
     amount = amount_of(order, adjustment)
     if adjustment.kind is :charge { gross = plus(gross, amount) }
+    spec before = order
+    spec unused_before = unused
     left = apply(edit order, lines, adjustment, amount)
     if left > 0 { unused[adjustment.id] = left }
+    proof spreading_goes_on(
+      before,
+      unused_before,
+      order,
+      unused,
+      lines,
+      adjustments[..done],
+      adjustment,
+      left,
+    )
   }
 
   (Portion.new(order), unused)
@@ -71,7 +93,7 @@ pub fn spread(lines: [Line], adjustments: [Adjustment]) -> (Portion, Map<Text, A
 fn units_of(lines: [Line]) -> Map<Text, Units> fails SpreadError {
   claim if succeeds { holds_lines(result, lines) }
   claim if succeeds {
-    every id: Text { has_no_share(result, id) }
+    every _, held in result { held.is_unadjusted() }
   }
 
   var order = Map<Text, Units>(), total_quantity = 0, total_value = 0, total_weight = 0
@@ -96,7 +118,9 @@ fn units_of(lines: [Line]) -> Map<Text, Units> fails SpreadError {
 }
 
 fn amount_of(order: Map<Text, Units>, adjustment: Adjustment) -> Amount fails SpreadError {
-  claim if succeeds and adjustment.amount is :fixed(amount) { result == amount }
+  claim if succeeds {
+    result == amount_due(adjustment, order.keys(), totals(order, :net))
+  }
 
   match adjustment.amount {
     :fixed(amount) => amount
@@ -114,46 +138,40 @@ fn apply(
   adjustment: Adjustment,
   amount: Amount,
 ) -> Amount fails SpreadError {
-  proved require order.size == lines.size, has_no_share(order, adjustment.id)
-  claim if succeeds { result <= amount }
-  claim order.keys() == (old order).keys()
-
-  // The lines outside its scope are left just as they were.
-  claim every at in 0..order.size {
-    adjustment.scope.covers(order.key_at(at)) or order.value_at(at) == (old order).value_at(at)
-  }
-
-  // It changes nothing but the net and its own shares.
-  claim every at in 0..order.size {
-    every figure: Figure {
-      figure.part_of(adjustment.id, 1) == 1
-        or order.value_at(at).total(figure) == (old order).value_at(at).total(figure)
-    }
-  }
-
+  proved require holds_lines(order, lines)
+  proved require every _, held in order { held.total(:share(adjustment.id)) == 0 }
+  proved require amount == amount_due(adjustment, order.keys(), totals(order, :net))
+  claim if succeeds { is_adjusted(order, old order, adjustment.id) }
   claim if succeeds {
-    every figure: Figure {
-      grand_total(order, figure)
-        == grand_total(old order, figure)
-          + figure.part_of(adjustment.id, adjustment.kind.sign * (amount - result))
-    }
-  }
-
-  // A part is unused only if no line in scope can bear any more.
-  claim if succeeds and result > 0 {
-    every at in 0..order.size {
-      if adjustment.scope.covers(order.key_at(at)) {
-        room_in(order.value_at(at), adjustment.kind, amount) == 0
-      }
-    }
+    is_accounted_for(adjustment, lines, outcome_of_step(old order, order, adjustment.id, result))
   }
 
   covered = positions_in_scope(order, adjustment)
   stakes = covered.map(at => stake_of(lines[at], order.value_at(at), adjustment, amount))
   shares = division.divide(amount, stakes)
-  prove if shares.sum() < amount {
-    every index in 0..covered.size { shares[index] == stakes[index].room }
+  deal(edit order, adjustment, covered, shares)
+  proof dealing_accounts_for_it(
+    old order,
+    order,
+    lines,
+    adjustment,
+    amount,
+    covered,
+    stakes,
+    shares,
+  )
+  amount - shares.sum()
+}
+
+// Gives each of the `covered` lines its share.
+fn deal(edit order: Map<Text, Units>, adjustment: Adjustment, covered: [Int], shares: [Int]) {
+  proved require shares.size == covered.size, are_rising_positions(covered, order.size)
+  proved require every index, at in covered {
+    order.value_at(at).can_take(adjustment.id, adjustment.kind.sign * shares[index])
   }
+
+  claim is_adjusted(order, old order, adjustment.id)
+  claim is_dealt_to(order, old order, adjustment, covered, shares)
 
   for index, at in covered {
     invariant order.keys() == (old order).keys()
@@ -162,45 +180,28 @@ fn apply(
     }
 
     invariant every done in 0..index {
-      every figure: Figure {
-        order.value_at(covered[done]).total(figure)
-          == (old order).value_at(covered[done]).total(figure)
-            + figure.part_of(adjustment.id, adjustment.kind.sign * shares[done])
-      }
+      order.value_at(covered[done]).is_adjusted((old order).value_at(covered[done]), adjustment.id)
+        and order.value_at(covered[done]).total(:share(adjustment.id))
+          == adjustment.kind.sign * shares[done]
     }
 
-    invariant every figure: Figure {
-      grand_total(order, figure)
-        == grand_total(old order, figure)
-          + figure.part_of(adjustment.id, adjustment.kind.sign * shares[..index].sum())
-    }
+    invariant grand_total(order, :share(adjustment.id))
+      == grand_total(old order, :share(adjustment.id))
+        + adjustment.kind.sign * shares[..index].sum()
 
     order.value_at(at).adjust(adjustment.id, adjustment.kind.sign * shares[index])
   }
-
-  prove every at in covered {
-    shares.sum() == amount or room_in(order.value_at(at), adjustment.kind, amount) == 0
-  }
-
-  amount - shares.sum()
 }
 
 // Returns the positions in rising order, so that it doesn't matter how a scope lists its lines.
 fn positions_in_scope(order: Map<Text, Units>, adjustment: Adjustment) -> List<Int>
     fails SpreadError {
-  claim if succeeds {
-    every at in result { 0 <= at < order.size }
-  }
-
-  claim if succeeds {
-    every i in 0..result.size {
-      every j in 0..i { result[j] < result[i] }
-    }
-  }
-
+  claim if succeeds { are_rising_positions(result, order.size) }
   claim if succeeds {
     every at in 0..order.size { result.has(at) == adjustment.scope.covers(order.key_at(at)) }
   }
+
+  claim if succeeds { result == adjustment.scope.positions(order.keys()) }
 
   :only(ids) = adjustment.scope else return List.filled_by(order.size, at => at)
   var positions = List<Int>()
@@ -210,6 +211,7 @@ fn positions_in_scope(order: Map<Text, Units>, adjustment: Adjustment) -> List<I
 
   positions.sort()
   positions.dedup()
+  proof rising_positions_are_the_scopes(positions, adjustment.scope, order.keys())
   positions
 }
 
@@ -240,46 +242,3 @@ fn stake_of(line: Line, held: Units, adjustment: Adjustment, amount: Amount) -> 
 
 fn plus(a: Int, b: Int) -> Int fails SpreadError { a.checked_add(b) else fail :too_large }
 fn times(a: Int, b: Int) -> Int fails SpreadError { a.checked_mul(b) else fail :too_large }
-
-// The claims are written in terms of these definitions, which are never compiled.
-
-pub spec fn holds_lines(order: Map<Text, Units>, lines: [Line]) -> Bool {
-  order.size == lines.size and every at, line in lines {
-    order.key_at(at) == line.id
-      and order.value_at(at).total(:quantity) == line.quantity
-      and order.value_at(at).total(:value) == line.whole_value()
-  }
-}
-
-// Only lines in scope have a share, and the shares and the unused part of a fixed amount add up to
-// it.
-pub spec fn is_accounted_for(
-  order: Map<Text, Units>,
-  unused: Map<Text, Amount>,
-  adjustment: Adjustment,
-) -> Bool {
-  added = grand_total(order, :share(adjustment.id))
-  used = if adjustment.kind is :charge { added } else { -added }
-  adds_up = if adjustment.amount is :fixed(amount) {
-    used + (unused.get(adjustment.id) else 0) == amount
-  } else {
-    true
-  }
-
-  used >= 0 and adds_up and every at in 0..order.size {
-    adjustment.scope.covers(order.key_at(at))
-      or order.value_at(at).total(:share(adjustment.id)) == 0
-  }
-}
-
-spec fn has_no_share(order: Map<Text, Units>, adjustment: Text) -> Bool {
-  grand_total(order, :share(adjustment)) == 0
-    and every at in 0..order.size { order.value_at(at).total(:share(adjustment)) == 0 }
-}
-
-spec fn room_in(held: Units, kind: Kind, amount: Int) -> Int {
-  match kind {
-    :reduction => held.total(:net)
-    :charge => if held.total(:quantity) > 0 { amount } else { 0 }
-  }
-}

@@ -73,3 +73,8 @@ pub spec fn Scope.covers(self, line: Text) -> Bool {
     :only(ids) => ids.has(line)
   }
 }
+
+// The positions of the lines that it covers, among lines that have these ids.
+pub spec fn Scope.positions(self, ids: [Text]) -> [Int] {
+  range_list(0, ids.size).filter(at => @covers(ids[at]))
+}

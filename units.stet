@@ -105,8 +105,8 @@ pub fn Units.share_of(self, adjustment: Str) -> Int {
 
 // Deals the line's share of an adjustment out to its units.
 internal fn Units.adjust(edit self, adjustment: Str, amount: Int) {
-  proved require @total(:net) + amount >= 0, @total(:quantity) > 0 or amount == 0
-  proved require @total(:share(adjustment)) == 0
+  proved require @can_take(adjustment, amount)
+  claim @is_adjusted(old self, adjustment)
   claim every figure: Figure {
     @total(figure) == (old self).total(figure) + figure.part_of(adjustment, amount)
   }
@@ -321,6 +321,24 @@ pub spec fn Units.count_like(self, unit: Run) -> Int { alike_in(@runs, unit) }
 
 spec fn alike_in(runs: [Run], unit: Run) -> Int {
   runs.sum(run => if run.is_like(unit) { run.count } else { 0 })
+}
+
+pub spec fn Units.is_unadjusted(self) -> Bool {
+  @total(:net) == @total(:value) and every id: Text { @total(:share(id)) == 0 }
+}
+
+pub spec fn Units.can_take(self, adjustment: Str, amount: Int) -> Bool {
+  @total(:share(adjustment)) == 0
+    and @total(:net) + amount >= 0
+    and (@total(:quantity) > 0 or amount == 0)
+}
+
+// Whether these are the units of `was`, changed in nothing but their net and this adjustment.
+pub spec fn Units.is_adjusted(self, was: Units, adjustment: Str) -> Bool {
+  opaque
+  every figure: Figure {
+    @total(figure) == was.total(figure) + figure.part_of(adjustment, @total(:net) - was.total(:net))
+  }
 }
 
 pub spec fn Units.total(self, figure: Figure) -> Int { total_of(@runs, figure) }

@@ -1,0 +1,190 @@
+// Why each adjustment is applied as it should be, and the later ones leave it so.
+
+part of apportion
+
+// What holds of an order once the adjustments that are `done` have been applied.
+spec fn is_spread(
+  order: Map<Text, Units>,
+  unused: Map<Text, Amount>,
+  lines: [Line],
+  done: [Adjustment],
+) -> Bool {
+  (every _, held in order { is_adjusted_by(held, done) })
+    and (every id, cents in unused { cents > 0 and has_id(done, id) })
+    and every at, adjustment in done {
+      is_accounted_for(adjustment, lines, outcome_of(order, unused, done[..at], adjustment.id))
+    }
+}
+
+// The line has been adjusted by these and no others.
+spec fn is_adjusted_by(held: Units, done: [Adjustment]) -> Bool {
+  opaque
+  held.total(:net) == worth_after(held, done)
+    and every id: Text { has_id(done, id) or held.total(:share(id)) == 0 }
+}
+
+// The order has the lines that it had, and they differ only by this adjustment.
+spec fn is_adjusted(order: Map<Text, Units>, before: Map<Text, Units>, id: Text) -> Bool {
+  order.keys() == before.keys()
+    and every at in 0..order.size { order.value_at(at).is_adjusted(before.value_at(at), id) }
+}
+
+spec fn outcome_of_step(
+  before: Map<Text, Units>,
+  order: Map<Text, Units>,
+  id: Text,
+  unused: Int,
+) -> Outcome {
+  Outcome { worths: totals(before, :net), shares: totals(order, :share(id)), unused }
+}
+
+proof fn spreading_goes_on(
+  before: Map<Text, Units>,
+  unused_before: Map<Text, Amount>,
+  order: Map<Text, Units>,
+  unused: Map<Text, Amount>,
+  lines: [Line],
+  done: [Adjustment],
+  next: Adjustment,
+  left: Int,
+) {
+  require is_spread(before, unused_before, lines, done), not has_id(done, next.id)
+  require is_adjusted(order, before, next.id), left >= 0
+  require is_accounted_for(next, lines, outcome_of_step(before, order, next.id, left))
+  require every id: Text { id == next.id or unused.get(id) == unused_before.get(id) }
+  require (unused.get(next.id) else 0) == left, unused.has(next.id) == (left > 0)
+  claim is_spread(order, unused, lines, done + [next])
+
+  prove every at in 0..order.size { is_adjusted_by(order.value_at(at), done + [next]) } by {
+    line_goes_on(before.value_at(at), order.value_at(at), done, next)
+  }
+
+  prove every at, earlier in done {
+    outcome_of(order, unused, done[..at], earlier.id)
+      == outcome_of(before, unused_before, done[..at], earlier.id)
+  } by {
+    worths_stay(before, order, done[..at], next.id)
+    prove totals(order, :share(earlier.id)) == totals(before, :share(earlier.id))
+  }
+
+  worths_stay(before, order, done, next.id)
+  prove before.values().map(held => worth_after(held, done)) == totals(before, :net)
+  prove outcome_of(order, unused, done, next.id) == outcome_of_step(before, order, next.id, left)
+}
+
+proof fn line_goes_on(was: Units, held: Units, done: [Adjustment], next: Adjustment) {
+  require is_adjusted_by(was, done), held.is_adjusted(was, next.id), not has_id(done, next.id)
+  claim is_adjusted_by(held, done + [next])
+
+  worth_stays(was, held, done, next.id)
+}
+
+proof fn worths_stay(
+  before: Map<Text, Units>,
+  order: Map<Text, Units>,
+  earlier: [Adjustment],
+  id: Text,
+) {
+  require is_adjusted(order, before, id), not has_id(earlier, id)
+  claim order.values().map(held => worth_after(held, earlier))
+    == before.values().map(held => worth_after(held, earlier))
+
+  prove every at in 0..order.size {
+    worth_after(order.value_at(at), earlier) == worth_after(before.value_at(at), earlier)
+  } by {
+    worth_stays(before.value_at(at), order.value_at(at), earlier, id)
+  }
+}
+
+proof fn worth_stays(was: Units, held: Units, earlier: [Adjustment], id: Text) {
+  require held.is_adjusted(was, id), not has_id(earlier, id)
+  claim worth_after(held, earlier) == worth_after(was, earlier)
+
+  sum_same(earlier, each => held.total(:share(each.id)), each => was.total(:share(each.id)))
+}
+
+spec fn are_rising_positions(positions: [Int], size: Int) -> Bool {
+  every i, at in positions {
+    0 <= at < size and every j in 0..i { positions[j] < at }
+  }
+}
+
+proof fn rising_positions_are_the_scopes(positions: [Int], scope: Scope, ids: [Text]) {
+  require are_rising_positions(positions, ids.size)
+  require every at, id in ids { positions.has(at) == scope.covers(id) }
+  claim positions == scope.positions(ids)
+
+  in_scope = scope.positions(ids)
+  prove every at in positions { in_scope.has(at) } by { prove range_list(0, ids.size)[at] == at }
+  prove every at in in_scope { positions.has(at) } by {
+    prove 0 <= at < ids.size and scope.covers(ids[at])
+  }
+
+  same_members_sorted(positions, in_scope, (a, b) => a < b)
+}
+
+spec fn room_in(held: Units, kind: Kind, amount: Int) -> Int {
+  match kind {
+    :reduction => held.total(:net)
+    :charge => if held.total(:quantity) > 0 { amount } else { 0 }
+  }
+}
+
+// The `covered` lines have got these shares, and the others are just as they were.
+spec fn is_dealt_to(
+  order: Map<Text, Units>,
+  before: Map<Text, Units>,
+  adjustment: Adjustment,
+  covered: [Int],
+  shares: [Int],
+) -> Bool {
+  figure = Figure.share(adjustment.id)
+  order.size == before.size
+    and shares.size == covered.size
+    and borne(adjustment.kind, grand_total(order, figure) - grand_total(before, figure))
+      == shares.sum()
+    and (every at in 0..order.size { covered.has(at) or order.value_at(at) == before.value_at(at) })
+    and every index, at in covered {
+      0 <= at < order.size
+        and borne(adjustment.kind, order.value_at(at).total(figure)) == shares[index]
+    }
+}
+
+proof fn dealing_accounts_for_it(
+  before: Map<Text, Units>,
+  order: Map<Text, Units>,
+  lines: [Line],
+  adjustment: Adjustment,
+  amount: Int,
+  covered: [Int],
+  stakes: [Stake],
+  shares: [Int],
+) {
+  require holds_lines(before, lines), is_dealt_to(order, before, adjustment, covered, shares)
+  require every _, held in before { held.total(:share(adjustment.id)) == 0 }
+  require amount == amount_due(adjustment, before.keys(), totals(before, :net))
+  require every at in 0..before.size {
+    covered.has(at) == adjustment.scope.covers(before.key_at(at))
+  }
+
+  require stakes.size == covered.size, shares.sum() == min(amount, stakes.sum(stake => stake.room))
+  require every index, at in covered {
+    0 <= shares[index] <= stakes[index].room
+      and stakes[index].room == room_in(before.value_at(at), adjustment.kind, amount)
+  }
+
+  claim is_accounted_for(
+    adjustment,
+    lines,
+    outcome_of_step(before, order, adjustment.id, amount - shares.sum()),
+  )
+
+  prove lines.map(line => line.id) == before.keys()
+  prove grand_total(before, :share(adjustment.id)) == 0
+  prove totals(order, :share(adjustment.id)).sum() == grand_total(order, :share(adjustment.id))
+  prove if shares.sum() < amount {
+    every index in 0..covered.size {
+      shares[index] == stakes[index].room and shares[index] < amount
+    }
+  }
+}

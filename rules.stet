@@ -1,0 +1,87 @@
+// The definitions that the claims of `spread` are written in. They're never compiled.
+
+part of apportion
+
+pub spec fn holds_lines(order: Map<Text, Units>, lines: [Line]) -> Bool {
+  order.size == lines.size and every at, line in lines {
+    order.key_at(at) == line.id
+      and order.value_at(at).total(:quantity) == line.quantity
+      and order.value_at(at).total(:value) == line.whole_value()
+  }
+}
+
+// What came of one adjustment.
+pub spec data Outcome {
+  worths: List<Int>,  // what each line was worth just before it
+  shares: List<Int>,  // what it adds to each line
+  unused: Int,
+}
+
+// Reads an adjustment's outcome from what `spread` returned.
+pub spec fn outcome_of(
+  order: Map<Text, Units>,
+  unused: Map<Text, Amount>,
+  earlier: [Adjustment],
+  id: Text,
+) -> Outcome {
+  Outcome {
+    worths: order.values().map(held => worth_after(held, earlier)),
+    shares: totals(order, :share(id)),
+    unused: unused.get(id) else 0,
+  }
+}
+
+pub spec fn worth_after(held: Units, adjustments: [Adjustment]) -> Int {
+  held.total(:value) + adjustments.sum(adjustment => held.total(:share(adjustment.id)))
+}
+
+pub spec fn totals(order: Map<Text, Units>, figure: Figure) -> [Int] {
+  order.values().map(held => held.total(figure))
+}
+
+// What an adjustment comes to, on lines that have these ids and worths.
+pub spec fn amount_due(adjustment: Adjustment, ids: [Text], worths: [Int]) -> Int {
+  match adjustment.amount {
+    :fixed(amount) => amount
+    :percent(rate) =>
+      percent_of(adjustment.scope.positions(ids).sum(at => worths.get(at) else 0), rate)
+  }
+}
+
+// A Percent has four places, so its units are millionths.
+pub spec fn percent_of(cents: Int, rate: Percent) -> Int {
+  (cents * rate.units + 500_000) / 1_000_000
+}
+
+// How much of an adjustment a share uses up.
+pub spec fn borne(kind: Kind, share: Int) -> Int {
+  if kind is :charge { share } else { -share }
+}
+
+// The shares and the unused part add up to the amount. Only lines in scope have a share, and none
+// goes the wrong way. If a part is unused, each of them is down to zero, or has no units to charge.
+pub spec fn is_accounted_for(adjustment: Adjustment, lines: [Line], outcome: Outcome) -> Bool {
+  opaque
+  amount = amount_due(adjustment, lines.map(line => line.id), outcome.worths)
+  outcome.shares.size == lines.size
+    and outcome.worths.size == lines.size
+    and borne(adjustment.kind, outcome.shares.sum()) + outcome.unused == amount
+    and every at, line in lines {
+      share = outcome.shares[at]
+      is_full = if adjustment.kind is :charge {
+        line.quantity == 0
+      } else {
+        outcome.worths[at] + share == 0
+      }
+
+      if adjustment.scope.covers(line.id) {
+        borne(adjustment.kind, share) >= 0 and (outcome.unused == 0 or is_full)
+      } else {
+        share == 0
+      }
+    }
+}
+
+pub spec fn has_id(adjustments: [Adjustment], id: Text) -> Bool {
+  any adjustment in adjustments { adjustment.id == id }
+}
