@@ -6,7 +6,7 @@ pub module
 part rules, proofs/apportion
 
 import ./amounts
-import ./division { Stake }
+import ./division { Allotment, Stake, is_fair, is_proportional }
 import ./portion { grand_total }
 import ./terms
 import ./units
@@ -49,6 +49,15 @@ pub fn spread(lines: [Line], adjustments: [Adjustment]) -> (Portion, Map<Text, A
         lines,
         outcome_of(result.0.lines, result.1, adjustments[..at], adjustment.id),
       )
+    }
+  }
+
+  // Each line's share of each adjustment is less than a cent from its exact share.
+  claim if succeeds {
+    every at, adjustment in adjustments {
+      outcome = outcome_of(result.0.lines, result.1, adjustments[..at], adjustment.id)
+      is_fair(allotments(adjustment, lines, outcome))
+        and is_proportional(allotments(adjustment, lines, outcome))
     }
   }
 
@@ -143,7 +152,7 @@ fn apply(
   proved require amount == amount_due(adjustment, order.keys(), totals(order, :net))
   claim if succeeds { is_adjusted(order, old order, adjustment.id) }
   claim if succeeds {
-    is_accounted_for(adjustment, lines, outcome_of_step(old order, order, adjustment.id, result))
+    is_right(adjustment, lines, outcome_of_step(old order, order, adjustment.id, result))
   }
 
   covered = positions_in_scope(order, adjustment)
@@ -160,6 +169,7 @@ fn apply(
     stakes,
     shares,
   )
+  proof dealing_is_fair(old order, order, lines, adjustment, amount, covered, stakes, shares)
   amount - shares.sum()
 }
 
@@ -217,9 +227,11 @@ fn positions_in_scope(order: Map<Text, Units>, adjustment: Adjustment) -> List<I
 
 fn stake_of(line: Line, held: Units, adjustment: Adjustment, amount: Amount) -> Stake
     fails SpreadError {
+  proved require held.total(:quantity) == line.quantity
   claim if succeeds {
     result.room == room_in(held, adjustment.kind, amount)
       and result.quantity == held.total(:quantity)
+      and result.measure == measure_of(adjustment.basis, line, held.total(:net))
   }
 
   claim if succeeds { result.quantity > 0 or result.room == 0 }

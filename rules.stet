@@ -82,6 +82,41 @@ pub spec fn is_accounted_for(adjustment: Adjustment, lines: [Line], outcome: Out
     }
 }
 
+// The stake and the share of each line in scope. A reduction has room for what the line was worth,
+// and any line that has units has room for the whole of a charge.
+internal spec fn allotments(
+  adjustment: Adjustment,
+  lines: [Line],
+  outcome: Outcome,
+) -> [Allotment] {
+  ids = lines.map(line => line.id)
+  amount = amount_due(adjustment, ids, outcome.worths)
+  adjustment.scope.positions(ids).map(at => {
+    line = lines[at]
+    worth = outcome.worths.get(at) else 0
+    Allotment {
+      measure: measure_of(adjustment.basis, line, worth),
+      quantity: line.quantity,
+      room: if adjustment.kind is :reduction {
+        worth
+      } else if line.quantity > 0 {
+        amount
+      } else {
+        0
+      },
+      share: borne(adjustment.kind, outcome.shares.get(at) else 0),
+    }
+  })
+}
+
+pub spec fn measure_of(basis: Basis, line: Line, worth: Int) -> Int {
+  match basis {
+    :value => worth
+    :count => line.quantity
+    :weight => line.quantity * (line.unit_weight else 0)
+  }
+}
+
 pub spec fn has_id(adjustments: [Adjustment], id: Text) -> Bool {
   any adjustment in adjustments { adjustment.id == id }
 }

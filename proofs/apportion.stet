@@ -12,8 +12,14 @@ spec fn is_spread(
   (every _, held in order { is_adjusted_by(held, done) })
     and (every id, cents in unused { cents > 0 and has_id(done, id) })
     and every at, adjustment in done {
-      is_accounted_for(adjustment, lines, outcome_of(order, unused, done[..at], adjustment.id))
+      is_right(adjustment, lines, outcome_of(order, unused, done[..at], adjustment.id))
     }
+}
+
+spec fn is_right(adjustment: Adjustment, lines: [Line], outcome: Outcome) -> Bool {
+  is_accounted_for(adjustment, lines, outcome)
+    and is_fair(allotments(adjustment, lines, outcome))
+    and is_proportional(allotments(adjustment, lines, outcome))
 }
 
 // The line has been adjusted by these and no others.
@@ -50,7 +56,7 @@ proof fn spreading_goes_on(
 ) {
   require is_spread(before, unused_before, lines, done), not has_id(done, next.id)
   require is_adjusted(order, before, next.id), left >= 0
-  require is_accounted_for(next, lines, outcome_of_step(before, order, next.id, left))
+  require is_right(next, lines, outcome_of_step(before, order, next.id, left))
   require every id: Text { id == next.id or unused.get(id) == unused_before.get(id) }
   require (unused.get(next.id) else 0) == left, unused.has(next.id) == (left > 0)
   claim is_spread(order, unused, lines, done + [next])
@@ -187,4 +193,34 @@ proof fn dealing_accounts_for_it(
       shares[index] == stakes[index].room and shares[index] < amount
     }
   }
+}
+
+proof fn dealing_is_fair(
+  before: Map<Text, Units>,
+  order: Map<Text, Units>,
+  lines: [Line],
+  adjustment: Adjustment,
+  amount: Int,
+  covered: [Int],
+  stakes: [Stake],
+  shares: [Int],
+) {
+  require holds_lines(before, lines), is_dealt_to(order, before, adjustment, covered, shares)
+  require amount == amount_due(adjustment, before.keys(), totals(before, :net))
+  require covered == adjustment.scope.positions(before.keys()), stakes.size == covered.size
+  require is_fair(division.allotments_of(stakes, shares))
+  require every index, at in covered {
+    held = before.value_at(at)
+    stakes[index].room == room_in(held, adjustment.kind, amount)
+      and stakes[index].quantity == held.total(:quantity)
+      and stakes[index].measure == measure_of(adjustment.basis, lines[at], held.total(:net))
+  }
+
+  spec outcome = outcome_of_step(before, order, adjustment.id, amount - shares.sum())
+  claim is_fair(allotments(adjustment, lines, outcome))
+  claim is_proportional(allotments(adjustment, lines, outcome))
+
+  prove lines.map(line => line.id) == before.keys()
+  prove allotments(adjustment, lines, outcome) == division.allotments_of(stakes, shares)
+  division.fair_is_proportional(allotments(adjustment, lines, outcome))
 }
