@@ -61,6 +61,28 @@ pub fn spread(lines: [Line], adjustments: [Adjustment]) -> (Portion, Map<Text, A
     }
   }
 
+  // Each unit is less than a cent from an equal part of its line, in value, net and every share.
+  claim if succeeds {
+    every at, line in lines {
+      every figure: Figure {
+        result.0.lines.value_at(at).shares_equally(figure, line.quantity)
+      }
+    }
+  }
+
+  // No reduction raises a unit, no charge lowers one, and neither touches one that it doesn't
+  // cover.
+  claim if succeeds {
+    every adjustment in adjustments { harms_no_unit(adjustment, result.0.lines) }
+  }
+
+  // Each unit lists its shares in the order of the adjustments, and none takes it below zero.
+  claim if succeeds {
+    every _, held in result.0.lines {
+      every run in held.runs { has_history(run, adjustments) }
+    }
+  }
+
   claim if succeeds {
     every id, cents in result.1 {
       cents > 0 and adjustments.any(adjustment => adjustment.id == id)
@@ -94,6 +116,7 @@ pub fn spread(lines: [Line], adjustments: [Adjustment]) -> (Portion, Map<Text, A
     )
   }
 
+  proof units_follow_their_lines(order, unused, lines, adjustments)
   (Portion.new(order), unused)
 }
 

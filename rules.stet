@@ -117,6 +117,30 @@ pub spec fn measure_of(basis: Basis, line: Line, worth: Int) -> Int {
   }
 }
 
+pub spec fn harms_no_unit(adjustment: Adjustment, order: Map<Text, Units>) -> Bool {
+  opaque
+  every line, held in order {
+    every run in held.runs {
+      share = run.figure(:share(adjustment.id))
+      borne(adjustment.kind, share) >= 0 and (share == 0 or adjustment.scope.covers(line))
+    }
+  }
+}
+
+// The unit lists just the adjustments that it has a share of, once each and in order. It's at zero
+// or above after each of them, and at its net after the last.
+pub spec fn has_history(run: Run, adjustments: [Adjustment]) -> Bool {
+  opaque
+  touching = adjustments.filter(adjustment => run.figure(:share(adjustment.id)) != 0)
+  run.shares.map(share => share.adjustment) == touching.map(adjustment => adjustment.id)
+    and unit_worth_after(run, adjustments) == run.net
+    and every done in 0..=adjustments.size { unit_worth_after(run, adjustments[..done]) >= 0 }
+}
+
+pub spec fn unit_worth_after(run: Run, adjustments: [Adjustment]) -> Int {
+  run.value + adjustments.sum(adjustment => run.figure(:share(adjustment.id)))
+}
+
 pub spec fn has_id(adjustments: [Adjustment], id: Text) -> Bool {
   any adjustment in adjustments { adjustment.id == id }
 }

@@ -63,7 +63,7 @@ internal fn Units.new(quantity: Quantity, value: Amount) -> Units {
   proved require quantity > 0 or value == 0
   claim result.total(:quantity) == quantity
   claim result.total(:value) == value and result.total(:net) == value
-  claim every adjustment: Text { result.total(:share(adjustment)) == 0 }
+  claim result.is_unadjusted()
 
   var runs = List<Run>()
   if quantity > 0 {
@@ -138,6 +138,7 @@ internal fn Units.adjust(edit self, adjustment: Str, amount: Int) {
     prove total_of(runs, :net) == total_of(dealt, :net) + run.count * each_unit + dearer
   }
 
+  proof dealt_runs_have_sources(runs, before, adjustment)
   proof dealing_is_even(runs, before, adjustment)
   @runs = runs
 }
@@ -301,11 +302,9 @@ pub spec fn Run.is_adjusted(self, was: Run, adjustment: Str) -> Bool {
     }
 }
 
-// Each unit's figure is less than a cent from an equal part of the total.
-pub spec fn Units.shares_equally(self, figure: Figure) -> Bool {
-  every run in @runs {
-    is_near(run.figure(figure), @total(figure), @total(:quantity))
-  }
+// Each unit's figure is less than a cent from one of so many equal `parts` of the total.
+pub spec fn Units.shares_equally(self, figure: Figure, parts: Int) -> Bool {
+  every run in @runs { is_near(run.figure(figure), @total(figure), parts) }
 }
 
 // Each figure of these units is less than a cent from their exact part of the whole's.
@@ -324,7 +323,9 @@ spec fn alike_in(runs: [Run], unit: Run) -> Int {
 }
 
 pub spec fn Units.is_unadjusted(self) -> Bool {
-  @total(:net) == @total(:value) and every id: Text { @total(:share(id)) == 0 }
+  @total(:net) == @total(:value)
+    and (every run in @runs { run.shares.is_empty() })
+    and every id: Text { @total(:share(id)) == 0 }
 }
 
 pub spec fn Units.can_take(self, adjustment: Str, amount: Int) -> Bool {
@@ -336,7 +337,11 @@ pub spec fn Units.can_take(self, adjustment: Str, amount: Int) -> Bool {
 // Whether these are the units of `was`, changed in nothing but their net and this adjustment.
 pub spec fn Units.is_adjusted(self, was: Units, adjustment: Str) -> Bool {
   opaque
-  every figure: Figure {
+  has_sources = every run in @runs {
+    any source in was.runs { run.is_adjusted(source, adjustment) }
+  }
+
+  has_sources and every figure: Figure {
     @total(figure) == was.total(figure) + figure.part_of(adjustment, @total(:net) - was.total(:net))
   }
 }

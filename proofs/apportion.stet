@@ -26,6 +26,7 @@ spec fn is_right(adjustment: Adjustment, lines: [Line], outcome: Outcome) -> Boo
 spec fn is_adjusted_by(held: Units, done: [Adjustment]) -> Bool {
   opaque
   held.total(:net) == worth_after(held, done)
+    and (every run in held.runs { has_history(run, done) })
     and every id: Text { has_id(done, id) or held.total(:share(id)) == 0 }
 }
 
@@ -83,6 +84,100 @@ proof fn line_goes_on(was: Units, held: Units, done: [Adjustment], next: Adjustm
   claim is_adjusted_by(held, done + [next])
 
   worth_stays(was, held, done, next.id)
+  prove every run in held.runs { has_history(run, done + [next]) } by {
+    prove every source in was.runs {
+      if run.is_adjusted(source, next.id) { has_history(run, done + [next]) }
+    } by {
+      units.unit_follows_its_line(was, source, :share(next.id))
+      history_goes_on(source, run, done, next)
+    }
+  }
+}
+
+proof fn history_goes_on(was: Run, run: Run, done: [Adjustment], next: Adjustment) {
+  require has_history(was, done), run.is_adjusted(was, next.id), not has_id(done, next.id)
+  require was.figure(:share(next.id)) == 0
+  claim has_history(run, done + [next])
+
+  prove every id: Text {
+    run.figure(:share(id))
+      == was.figure(:share(id)) + if id == next.id { run.net - was.net } else { 0 }
+  } by {
+    units.adjusting_adds_a_share(run, was, next.id, :share(id))
+  }
+
+  filter_same(
+    done,
+    each => run.figure(:share(each.id)) != 0,
+    each => was.figure(:share(each.id)) != 0,
+  )
+  prove every count in 0..=done.size {
+    unit_worth_after(run, done[..count]) == unit_worth_after(was, done[..count])
+  } by {
+    sum_same(
+      done[..count],
+      each => run.figure(:share(each.id)),
+      each => was.figure(:share(each.id)),
+    )
+  }
+
+  prove unit_worth_after(run, done) == was.net
+  prove unit_worth_after(run, done + [next]) == run.net
+}
+
+proof fn units_follow_their_lines(
+  order: Map<Text, Units>,
+  unused: Map<Text, Amount>,
+  lines: [Line],
+  adjustments: [Adjustment],
+) {
+  require holds_lines(order, lines), is_spread(order, unused, lines, adjustments)
+  claim every _, held in order {
+    every figure: Figure { held.shares_equally(figure, held.total(:quantity)) }
+  }
+
+  claim every adjustment in adjustments { harms_no_unit(adjustment, order) }
+  claim every _, held in order {
+    every run in held.runs { has_history(run, adjustments) }
+  }
+
+  prove every _, held in order {
+    every figure: Figure { held.shares_equally(figure, held.total(:quantity)) }
+  } by {
+    units.units_share_equally(held, figure)
+  }
+
+  prove every at, adjustment in adjustments { harms_no_unit(adjustment, order) } by {
+    accounting_harms_no_unit(
+      order,
+      lines,
+      adjustment,
+      outcome_of(order, unused, adjustments[..at], adjustment.id),
+    )
+  }
+}
+
+proof fn accounting_harms_no_unit(
+  order: Map<Text, Units>,
+  lines: [Line],
+  adjustment: Adjustment,
+  outcome: Outcome,
+) {
+  require holds_lines(order, lines), is_accounted_for(adjustment, lines, outcome)
+  require outcome.shares == totals(order, :share(adjustment.id))
+  claim harms_no_unit(adjustment, order)
+
+  figure = Figure.share(adjustment.id)
+  prove every at in 0..order.size {
+    every run in order.value_at(at).runs {
+      borne(adjustment.kind, run.figure(figure)) >= 0
+        and (run.figure(figure) == 0 or adjustment.scope.covers(order.key_at(at)))
+    }
+  } by {
+    held = order.value_at(at)
+    prove outcome.shares[at] == held.total(figure) and lines[at].id == order.key_at(at)
+    units.unit_follows_its_line(held, run, figure)
+  }
 }
 
 proof fn worths_stay(

@@ -4,13 +4,43 @@ part of units
 
 // Each even unit is less than a cent from an equal part of their total.
 pub proof fn units_share_equally(units: Units, figure: Figure) {
-  claim units.shares_equally(figure)
+  claim units.shares_equally(figure, units.total(:quantity))
 
   prove every at in 0..units.runs.size {
     is_near(units.runs[at].figure(figure), units.total(figure), units.total(:quantity))
   } by {
     even_is_near(units.runs, figure, at)
   }
+}
+
+// So no unit's figure has the opposite sign to its line's, and it's 0 if the line's is.
+pub proof fn unit_follows_its_line(units: Units, run: Run, figure: Figure) {
+  require units.runs.has(run)
+  claim units.total(figure) < 0 or run.figure(figure) >= 0
+  claim units.total(figure) > 0 or run.figure(figure) <= 0
+
+  units_share_equally(units, figure)
+  prove is_near(run.figure(figure), units.total(figure), units.total(:quantity))
+}
+
+// Rounding twice does no more harm than once. If a line's share is less than a cent from its exact
+// share of `exact / per`, each unit's is less than a cent from an equal part of that.
+pub proof fn unit_is_near_its_exact_share(
+  units: Units,
+  run: Run,
+  figure: Figure,
+  exact: Int,
+  per: Int,
+) {
+  require units.runs.has(run), is_near(units.total(figure), exact, per)
+  claim is_near(run.figure(figure), exact, per * units.total(:quantity))
+
+  units_share_equally(units, figure)
+  quantity = units.total(:quantity)
+  gap = run.figure(figure) * quantity - units.total(figure)
+  prove 1 - quantity <= gap <= quantity - 1
+  mul_monotonic(1 - quantity, gap, per)
+  mul_monotonic(gap, quantity - 1, per)
 }
 
 proof fn even_is_near(runs: [Run], figure: Figure, at: Int) {
@@ -67,6 +97,20 @@ spec fn is_dealt(runs: [Run], before: [Run], adjustment: Str) -> Bool {
   runs[last].is_adjusted(before[before.size - 1], adjustment)
     and (is_dealt(runs[..last], before[..before.size - 1], adjustment)
       or is_dealt(runs[..last], before, adjustment))
+}
+
+proof fn dealt_runs_have_sources(runs: [Run], before: [Run], adjustment: Str) {
+  require is_dealt(runs, before, adjustment)
+  decreases runs.size
+  claim every run in runs {
+    any source in before { run.is_adjusted(source, adjustment) }
+  }
+
+  if runs.size > 0 {
+    earlier = runs[..runs.size - 1]
+    source = if is_dealt(earlier, before, adjustment) { before } else { before[..before.size - 1] }
+    dealt_runs_have_sources(earlier, source, adjustment)
+  }
 }
 
 proof fn dealing_is_even(runs: [Run], before: [Run], adjustment: Str) {
