@@ -38,6 +38,10 @@ const hundred_percent: Percent = 100
 // that has one, by the adjustment's id.
 pub fn spread(lines: [Line], adjustments: [Adjustment]) -> (Portion, Map<Text, Amount>)
     fails SpreadError {
+  // It's refused only for a fault that it really has, and is never accepted with one.
+  claim if fails problem { has_fault(lines, adjustments, problem) }
+  claim if succeeds { makes_sense(lines, adjustments) }
+
   // The order has every line, with the quantity and the value that it was given.
   claim if succeeds { holds_lines(result.0.lines, lines) }
 
@@ -96,7 +100,10 @@ pub fn spread(lines: [Line], adjustments: [Adjustment]) -> (Portion, Map<Text, A
     invariant holds_lines(order, lines)
     invariant is_spread(order, unused, lines, adjustments[..done])
     invariant every id: Text { applied.has(id) == has_id(adjustments[..done], id) }
+    invariant makes_sense(lines, adjustments[..done])
+    invariant grand_total(order, :net) <= gross <= most_worth(lines, adjustments[..done])
 
+    proof amount_is_at_most(order, lines, adjustments, done)
     if not applied.add(adjustment.id) { fail :duplicate_adjustment(adjustment.id) }
     amount = amount_of(order, adjustment)
     if adjustment.kind is :charge { gross = plus(gross, amount) }
@@ -104,6 +111,8 @@ pub fn spread(lines: [Line], adjustments: [Adjustment]) -> (Portion, Map<Text, A
     spec unused_before = unused
     left = apply(edit order, lines, adjustment, amount)
     if left > 0 { unused[adjustment.id] = left }
+    proof net_grows_by_charges(before, order, lines, adjustment, left)
+    proof sense_goes_on(lines, adjustments[..done], adjustment)
     proof spreading_goes_on(
       before,
       unused_before,
@@ -123,13 +132,25 @@ pub fn spread(lines: [Line], adjustments: [Adjustment]) -> (Portion, Map<Text, A
 // Returns the units of each line, at the line's own position. It checks that the order's totals fit
 // in an Int, so that those of any part of it do.
 fn units_of(lines: [Line]) -> Map<Text, Units> fails SpreadError {
+  claim if fails problem { has_fault(lines, [], problem) }
+  claim if succeeds { makes_sense(lines, []) }
   claim if succeeds { holds_lines(result, lines) }
+  claim if succeeds {
+    grand_total(result, :value) == lines.sum(line => line.whole_value())
+  }
+
   claim if succeeds {
     every _, held in result { held.is_unadjusted() }
   }
 
   var order = Map<Text, Units>(), total_quantity = 0, total_value = 0, total_weight = 0
-  for line in lines {
+  for done, line in lines {
+    invariant holds_lines(order, lines[..done]) and makes_sense(lines[..done], [])
+    invariant total_quantity == lines[..done].sum(each => each.quantity)
+    invariant total_value == lines[..done].sum(each => each.whole_value())
+    invariant total_weight == lines[..done].sum(each => each.whole_weight())
+    invariant grand_total(order, :value) == total_value
+
     if order.has(line.id) { fail :duplicate_line(line.id) }
     value = match line.value {
       :per_unit(amount) => times(line.quantity, amount)
@@ -150,14 +171,24 @@ fn units_of(lines: [Line]) -> Map<Text, Units> fails SpreadError {
 }
 
 fn amount_of(order: Map<Text, Units>, adjustment: Adjustment) -> Amount fails SpreadError {
-  claim if succeeds {
-    result == amount_due(adjustment, order.keys(), totals(order, :net))
+  spec due = amount_due(adjustment, order.keys(), totals(order, :net))
+  claim if succeeds { result == due }
+  claim if fails problem {
+    names_unknown_line(problem, adjustment, order)
+      or (problem is :too_large and due > Int.max_value())
   }
 
   match adjustment.amount {
     :fixed(amount) => amount
     :percent(rate) => {
-      base = positions_in_scope(order, adjustment).sum(at => order.value_at(at).net())
+      covered = positions_in_scope(order, adjustment)
+      base = covered.sum(at => order.value_at(at).net())
+      proof sum_same(
+        covered,
+        at => order.value_at(at).total(:net),
+        at => totals(order, :net).get(at) else 0,
+      )
+      prove due == percent_of(base, rate)
       base.mul_div(rate.units, hundred_percent.units, :half_up) else fail :too_large
     }
   }
@@ -173,6 +204,8 @@ fn apply(
   proved require holds_lines(order, lines)
   proved require every _, held in order { held.total(:share(adjustment.id)) == 0 }
   proved require amount == amount_due(adjustment, order.keys(), totals(order, :net))
+  claim if fails problem { is_wrong_with(adjustment, lines, problem) }
+  claim if succeeds { suits(adjustment, lines) }
   claim if succeeds { is_adjusted(order, old order, adjustment.id) }
   claim if succeeds {
     is_right(adjustment, lines, outcome_of_step(old order, order, adjustment.id, result))
@@ -229,6 +262,11 @@ fn deal(edit order: Map<Text, Units>, adjustment: Adjustment, covered: [Int], sh
 // Returns the positions in rising order, so that it doesn't matter how a scope lists its lines.
 fn positions_in_scope(order: Map<Text, Units>, adjustment: Adjustment) -> List<Int>
     fails SpreadError {
+  claim if fails problem { names_unknown_line(problem, adjustment, order) }
+  claim if succeeds and adjustment.scope is :only(ids) {
+    every id in ids { order.has(id) }
+  }
+
   claim if succeeds { are_rising_positions(result, order.size) }
   claim if succeeds {
     every at in 0..order.size { result.has(at) == adjustment.scope.covers(order.key_at(at)) }
@@ -251,6 +289,8 @@ fn positions_in_scope(order: Map<Text, Units>, adjustment: Adjustment) -> List<I
 fn stake_of(line: Line, held: Units, adjustment: Adjustment, amount: Amount) -> Stake
     fails SpreadError {
   proved require held.total(:quantity) == line.quantity
+  claim fails == (adjustment.basis is :weight and line.unit_weight is none)
+  claim if fails problem { problem == :no_weight(adjustment.id, line.id) }
   claim if succeeds {
     result.room == room_in(held, adjustment.kind, amount)
       and result.quantity == held.total(:quantity)

@@ -113,7 +113,7 @@ pub spec fn measure_of(basis: Basis, line: Line, worth: Int) -> Int {
   match basis {
     :value => worth
     :count => line.quantity
-    :weight => line.quantity * (line.unit_weight else 0)
+    :weight => line.whole_weight()
   }
 }
 
@@ -143,4 +143,89 @@ pub spec fn unit_worth_after(run: Run, adjustments: [Adjustment]) -> Int {
 
 pub spec fn has_id(adjustments: [Adjustment], id: Text) -> Bool {
   any adjustment in adjustments { adjustment.id == id }
+}
+
+pub spec fn has_line(lines: [Line], id: Text) -> Bool {
+  any line in lines { line.id == id }
+}
+
+// No id is repeated, each value has units to carry it, and each adjustment suits the lines.
+pub spec fn makes_sense(lines: [Line], adjustments: [Adjustment]) -> Bool {
+  opaque
+  (every at, line in lines {
+    not has_line(lines[..at], line.id) and (line.quantity > 0 or line.whole_value() == 0)
+  })
+    and every at, adjustment in adjustments {
+      not has_id(adjustments[..at], adjustment.id) and suits(adjustment, lines)
+    }
+}
+
+// It names only real lines, and those that it covers by weight have one.
+pub spec fn suits(adjustment: Adjustment, lines: [Line]) -> Bool {
+  is_known = if adjustment.scope is :only(ids) {
+    every id in ids { has_line(lines, id) }
+  } else {
+    true
+  }
+
+  is_known and every line in lines { not lacks_weight(adjustment, line) }
+}
+
+pub spec fn lacks_weight(adjustment: Adjustment, line: Line) -> Bool {
+  adjustment.basis is :weight and adjustment.scope.covers(line.id) and line.unit_weight is none
+}
+
+// Whether the order has the fault that a refusal names.
+pub spec fn has_fault(lines: [Line], adjustments: [Adjustment], problem: SpreadError) -> Bool {
+  match problem {
+    :duplicate_line(id) => any at, line in lines { line.id == id and has_line(lines[..at], id) }
+    :duplicate_adjustment(id) => any at, adjustment in adjustments {
+      adjustment.id == id and has_id(adjustments[..at], id)
+    }
+    :value_without_units(id) => any line in lines {
+      line.id == id and line.quantity == 0 and line.whole_value() > 0
+    }
+    :unknown_line(_, _) | :no_weight(_, _) => any adjustment in adjustments {
+      is_wrong_with(adjustment, lines, problem)
+    }
+    :too_large => may_be_too_large(lines, adjustments)
+  }
+}
+
+pub spec fn is_wrong_with(adjustment: Adjustment, lines: [Line], problem: SpreadError) -> Bool {
+  match problem {
+    :unknown_line(id, missing) => id == adjustment.id
+      and adjustment.scope is :only(ids)
+      and ids.has(missing)
+      and not has_line(lines, missing)
+    :no_weight(id, bare) => id == adjustment.id
+      and any line in lines { line.id == bare and lacks_weight(adjustment, line) }
+    else => false
+  }
+}
+
+// This is exact if every amount is fixed. It takes a percentage at the most that it could come to.
+pub spec fn may_be_too_large(lines: [Line], adjustments: [Adjustment]) -> Bool {
+  lines.sum(line => line.quantity) > Int.max_value()
+    or lines.sum(line => line.whole_weight()) > Int.max_value()
+    or most_worth(lines, adjustments) > Int.max_value()
+    or any at, adjustment in adjustments {
+      most_due(adjustment, most_worth(lines, adjustments[..at])) > Int.max_value()
+    }
+}
+
+// What the order would be worth with no reductions, if every charge covered all of it.
+pub spec fn most_worth(lines: [Line], adjustments: [Adjustment]) -> Int {
+  claim result >= lines.sum(line => line.whole_value()) and result >= 0
+
+  last = adjustments.last() else return lines.sum(line => line.whole_value())
+  worth = most_worth(lines, adjustments[..adjustments.size - 1])
+  if last.kind is :charge { worth + most_due(last, worth) } else { worth }
+}
+
+pub spec fn most_due(adjustment: Adjustment, worth: Int) -> Int {
+  match adjustment.amount {
+    :fixed(amount) => amount
+    :percent(rate) => percent_of(worth, rate)
+  }
 }

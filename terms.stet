@@ -67,6 +67,8 @@ pub spec fn Line.whole_value(self) -> Int {
   }
 }
 
+pub spec fn Line.whole_weight(self) -> Int { @quantity * (@unit_weight else 0) }
+
 pub spec fn Scope.covers(self, line: Text) -> Bool {
   match self {
     :every_line => true

@@ -319,3 +319,107 @@ proof fn dealing_is_fair(
   prove allotments(adjustment, lines, outcome) == division.allotments_of(stakes, shares)
   division.fair_is_proportional(allotments(adjustment, lines, outcome))
 }
+
+spec fn names_unknown_line(
+  problem: SpreadError,
+  adjustment: Adjustment,
+  order: Map<Text, Units>,
+) -> Bool {
+  problem is :unknown_line(id, missing)
+    and id == adjustment.id
+    and adjustment.scope is :only(ids)
+    and ids.has(missing)
+    and not order.has(missing)
+}
+
+proof fn sense_goes_on(lines: [Line], done: [Adjustment], next: Adjustment) {
+  require makes_sense(lines, done), not has_id(done, next.id), suits(next, lines)
+  claim makes_sense(lines, done + [next])
+}
+
+proof fn amount_is_at_most(
+  order: Map<Text, Units>,
+  lines: [Line],
+  adjustments: [Adjustment],
+  at: Int,
+) {
+  require 0 <= at < adjustments.size
+
+  spec worth = most_worth(lines, adjustments[..at])
+
+  require grand_total(order, :net) <= worth
+
+  claim amount_due(adjustments[at], order.keys(), totals(order, :net))
+    <= most_due(adjustments[at], worth)
+  claim most_worth(lines, adjustments[..at + 1])
+    == worth + if adjustments[at].kind is :charge { most_due(adjustments[at], worth) } else { 0 }
+  claim most_worth(lines, adjustments[..at + 1]) <= most_worth(lines, adjustments)
+
+  scope_is_worth_no_more(order, adjustments[at].scope)
+  most_worth_grows(lines, adjustments, at + 1)
+  if adjustments[at].amount is :percent(rate) {
+    worths = totals(order, :net)
+    mul_monotonic(
+      adjustments[at].scope.positions(order.keys()).sum(line => worths.get(line) else 0),
+      worth,
+      rate.units,
+    )
+  }
+}
+
+proof fn scope_is_worth_no_more(order: Map<Text, Units>, scope: Scope) {
+  spec worths = totals(order, :net)
+  claim 0
+    <= scope.positions(order.keys()).sum(at => worths.get(at) else 0)
+    <= grand_total(order, :net)
+
+  prove every worth in worths { worth >= 0 }
+  prove range_list(0, order.size).map(at => worths.get(at) else 0) == worths
+  prove range_list(0, order.size).sum(at => worths.get(at) else 0) == grand_total(order, :net)
+}
+
+proof fn most_worth_grows(lines: [Line], adjustments: [Adjustment], count: Int) {
+  require 0 <= count <= adjustments.size
+  claim most_worth(lines, adjustments[..count]) <= most_worth(lines, adjustments)
+
+  if count < adjustments.size {
+    most_worth_grows(lines, adjustments[..adjustments.size - 1], count)
+  }
+}
+
+proof fn net_grows_by_charges(
+  before: Map<Text, Units>,
+  order: Map<Text, Units>,
+  lines: [Line],
+  adjustment: Adjustment,
+  left: Int,
+) {
+  require holds_lines(before, lines), is_adjusted(order, before, adjustment.id), left >= 0
+  require every _, held in before { held.total(:share(adjustment.id)) == 0 }
+  require is_accounted_for(adjustment, lines, outcome_of_step(before, order, adjustment.id, left))
+  claim grand_total(order, :net)
+    <= grand_total(before, :net)
+      + if adjustment.kind is :charge {
+        amount_due(adjustment, before.keys(), totals(before, :net))
+      } else {
+        0
+      }
+
+  shares = totals(order, :share(adjustment.id))
+  prove lines.map(line => line.id) == before.keys()
+  prove every at in 0..order.size {
+    totals(order, :net)[at] == totals(before, :net)[at] + shares[at]
+  }
+
+  sums_add(totals(order, :net), totals(before, :net), shares)
+  prove adjustment.kind is :charge or every share in shares { share <= 0 }
+}
+
+proof fn sums_add(both: [Int], first: [Int], second: [Int]) {
+  require first.size == both.size, second.size == both.size
+  require every at, each in both { each == first[at] + second[at] }
+  claim both.sum() == first.sum() + second.sum()
+
+  last = both.size - 1
+  if last >= 0 { sums_add(both[..last], first[..last], second[..last]) }
+}
