@@ -40,7 +40,9 @@ pub fn spread(lines: [Line], adjustments: [Adjustment]) -> (Portion, Map<Text, A
     fails SpreadError {
   // It's refused only for a fault that it really has, and is never accepted with one.
   claim if fails problem { has_fault(lines, adjustments, problem) }
-  claim if succeeds { makes_sense(lines, adjustments) }
+  claim if succeeds { makes_sense(lines, adjustments) and has_small_counts(lines) }
+  claim terminates
+  claim never panics
 
   // The order has every line, with the quantity and the value that it was given.
   claim if succeeds { holds_lines(result.0.lines, lines) }
@@ -94,7 +96,10 @@ pub fn spread(lines: [Line], adjustments: [Adjustment]) -> (Portion, Map<Text, A
   }
 
   var order = units_of(lines)
-  var gross = order.map((_, line) => line.value()).sum()
+  values = order.map((_, line) => line.value())
+  prove values.map(value => Int(value)) == totals(order, :value)
+  prove values.sum() == grand_total(order, :value)
+  var gross = add_up(values)
   var applied = Set<Text>(), unused = Map<Text, Amount>()
   for done, adjustment in adjustments {
     invariant holds_lines(order, lines)
@@ -133,10 +138,10 @@ pub fn spread(lines: [Line], adjustments: [Adjustment]) -> (Portion, Map<Text, A
 // in an Int, so that those of any part of it do.
 fn units_of(lines: [Line]) -> Map<Text, Units> fails SpreadError {
   claim if fails problem { has_fault(lines, [], problem) }
-  claim if succeeds { makes_sense(lines, []) }
+  claim if succeeds { makes_sense(lines, []) and has_small_counts(lines) }
   claim if succeeds { holds_lines(result, lines) }
   claim if succeeds {
-    grand_total(result, :value) == lines.sum(line => line.whole_value())
+    grand_total(result, :value) == lines.sum(line => line.whole_value()) <= Int.max_value()
   }
 
   claim if succeeds {
@@ -171,6 +176,7 @@ fn units_of(lines: [Line]) -> Map<Text, Units> fails SpreadError {
 }
 
 fn amount_of(order: Map<Text, Units>, adjustment: Adjustment) -> Amount fails SpreadError {
+  proved require grand_total(order, :net) <= Int.max_value()
   spec due = amount_due(adjustment, order.keys(), totals(order, :net))
   claim if succeeds { result == due }
   claim if fails problem {
@@ -181,13 +187,12 @@ fn amount_of(order: Map<Text, Units>, adjustment: Adjustment) -> Amount fails Sp
   match adjustment.amount {
     :fixed(amount) => amount
     :percent(rate) => {
+      proof scope_is_worth_no_more(order, adjustment.scope)
       covered = positions_in_scope(order, adjustment)
-      base = covered.sum(at => order.value_at(at).net())
-      proof sum_same(
-        covered,
-        at => order.value_at(at).total(:net),
-        at => totals(order, :net).get(at) else 0,
-      )
+      worths = covered.map(at => order.value_at(at).net())
+      prove worths.map(worth => Int(worth)) == covered.map(at => totals(order, :net).get(at) else 0)
+      prove worths.sum() == sum_at(totals(order, :net), covered)
+      base = add_up(worths)
       prove due == percent_of(base, rate)
       base.mul_div(rate.units, hundred_percent.units, :half_up) else fail :too_large
     }
@@ -201,7 +206,9 @@ fn apply(
   adjustment: Adjustment,
   amount: Amount,
 ) -> Amount fails SpreadError {
-  proved require holds_lines(order, lines)
+  proved require holds_lines(order, lines), has_small_counts(lines)
+  proved require grand_total(order, :net) + (if adjustment.kind is :charge { amount } else { 0 })
+    <= Int.max_value()
   proved require every _, held in order { held.total(:share(adjustment.id)) == 0 }
   proved require amount == amount_due(adjustment, order.keys(), totals(order, :net))
   claim if fails problem { is_wrong_with(adjustment, lines, problem) }
@@ -212,8 +219,10 @@ fn apply(
   }
 
   covered = positions_in_scope(order, adjustment)
-  stakes = covered.map(at => stake_of(lines[at], order.value_at(at), adjustment, amount))
+  stakes = stakes_of(order, lines, adjustment, amount, covered)
+  proof stakes_are_small(order, lines, adjustment, amount, covered, stakes)
   shares = division.divide(amount, stakes)
+  proof lines_can_take_their_shares(order, lines, adjustment, amount, covered, stakes, shares)
   deal(edit order, adjustment, covered, shares)
   proof dealing_accounts_for_it(
     old order,
@@ -286,9 +295,40 @@ fn positions_in_scope(order: Map<Text, Units>, adjustment: Adjustment) -> List<I
   positions
 }
 
+fn stakes_of(
+  order: Map<Text, Units>,
+  lines: [Line],
+  adjustment: Adjustment,
+  amount: Amount,
+  covered: [Int],
+) -> List<Stake> fails SpreadError {
+  proved require holds_lines(order, lines),
+    has_small_counts(lines),
+    are_rising_positions(covered, order.size)
+  claim if succeeds {
+    are_stakes(result, order, lines, adjustment, amount, covered)
+  }
+
+  claim if succeeds {
+    every at in covered {
+      not (adjustment.basis is :weight and lines[at].unit_weight is none)
+    }
+  }
+
+  claim if fails problem {
+    adjustment.basis is :weight and any at in covered {
+      lines[at].unit_weight is none and problem == :no_weight(adjustment.id, lines[at].id)
+    }
+  }
+
+  claim never panics
+
+  covered.map(at => stake_of(lines[at], order.value_at(at), adjustment, amount))
+}
+
 fn stake_of(line: Line, held: Units, adjustment: Adjustment, amount: Amount) -> Stake
     fails SpreadError {
-  proved require held.total(:quantity) == line.quantity
+  proved require held.total(:quantity) == line.quantity, line.whole_weight() <= Int.max_value()
   claim fails == (adjustment.basis is :weight and line.unit_weight is none)
   claim if fails problem { problem == :no_weight(adjustment.id, line.id) }
   claim if succeeds {
@@ -313,6 +353,15 @@ fn stake_of(line: Line, held: Units, adjustment: Adjustment, amount: Amount) -> 
   }
 
   Stake { measure, quantity, room }
+}
+
+fn add_up(amounts: [Amount]) -> Int {
+  proved require amounts.sum() <= Int.max_value()
+  claim result == amounts.sum()
+  claim never panics
+
+  prove every done in 0..=amounts.size { 0 <= amounts[..done].sum() <= amounts.sum() }
+  amounts.sum()
 }
 
 fn plus(a: Int, b: Int) -> Int fails SpreadError { a.checked_add(b) else fail :too_large }

@@ -15,6 +15,9 @@ pub data Stake { measure: Measure, quantity: Quantity, room: Amount }
 // What the lines that have a measure can't bear goes by count to those that have none.
 pub fn divide(amount: Amount, stakes: [Stake]) -> List<Int> {
   proved require every stake in stakes { stake.quantity > 0 or stake.room == 0 }
+  proved require stakes.sum(stake => stake.measure) <= Int.max_value()
+  proved require stakes.sum(stake => stake.quantity) <= Int.max_value()
+  claim never panics
   claim result.size == stakes.size
   claim every at, stake in stakes { 0 <= result[at] <= stake.room }
   claim result.sum() == min(amount, stakes.sum(stake => stake.room))
@@ -40,7 +43,9 @@ pub fn divide(amount: Amount, stakes: [Stake]) -> List<Int> {
 fn pour(amount: Amount, take measures: List<Int>, rooms: [Int], edit shares: [Int]) -> Amount {
   require measures.size == shares.size, rooms.size == shares.size
   proved require every at in 0..shares.size { measures[at] >= 0 and 0 <= shares[at] <= rooms[at] }
+  proved require measures.sum() <= Int.max_value()
   claim terminates
+  claim never panics
   claim every at in 0..shares.size { 0 <= shares[at] <= rooms[at] }
   claim shares.sum() + result == (old shares).sum() + amount
   claim result == 0

@@ -60,6 +60,8 @@ pub fn Portion.split_off(edit self, picks: [Pick]) -> Portion fails SplitError {
       or picked(picks, pick.line) > (old self).line_total(pick.line, :quantity)
   }
 
+  claim terminates
+  claim never panics
   claim if fails { identical(self, old self) }
   claim if succeeds {
     every line: Text { result.line_total(line, :quantity) == picked(picks, line) }
@@ -173,11 +175,21 @@ pub Portion is StandIn {
   fn from_stand_in(take saved: Map<Text, List<SavedRun>>) -> Portion? {
     var lines = Map<Text, Units>(), quantity = 0, gross = 0
     for id, runs in saved {
+      invariant quantity >= 0 and gross >= 0
+
       // These are the totals that `spread` checks, and no sum over a portion is larger.
-      for run in runs {
+      for at, run in runs {
+        invariant runs[..at].sum(each => each.count) <= quantity
+        invariant runs[..at].sum(each => each.count * each.gross()) <= gross
+
+        spec gross_before = gross
         quantity = try quantity.checked_add(run.count)
         gross = try gross.checked_add(try run.value.checked_mul(run.count))
-        for share in run.shares {
+        for done, share in run.shares {
+          invariant gross
+            == gross_before
+              + run.count * (run.value + run.shares[..done].sum(each => max(each.amount, 0)))
+
           if share.amount > 0 {
             gross = try gross.checked_add(try share.amount.checked_mul(run.count))
           }

@@ -43,9 +43,12 @@ pub spec fn totals(order: Map<Text, Units>, figure: Figure) -> [Int] {
 pub spec fn amount_due(adjustment: Adjustment, ids: [Text], worths: [Int]) -> Int {
   match adjustment.amount {
     :fixed(amount) => amount
-    :percent(rate) =>
-      percent_of(adjustment.scope.positions(ids).sum(at => worths.get(at) else 0), rate)
+    :percent(rate) => percent_of(sum_at(worths, adjustment.scope.positions(ids)), rate)
   }
+}
+
+pub spec fn sum_at(amounts: [Int], positions: [Int]) -> Int {
+  positions.sum(at => amounts.get(at) else 0)
 }
 
 // A Percent has four places, so its units are millionths.
@@ -206,12 +209,16 @@ pub spec fn is_wrong_with(adjustment: Adjustment, lines: [Line], problem: Spread
 
 // This is exact if every amount is fixed. It takes a percentage at the most that it could come to.
 pub spec fn may_be_too_large(lines: [Line], adjustments: [Adjustment]) -> Bool {
-  lines.sum(line => line.quantity) > Int.max_value()
-    or lines.sum(line => line.whole_weight()) > Int.max_value()
+  not has_small_counts(lines)
     or most_worth(lines, adjustments) > Int.max_value()
     or any at, adjustment in adjustments {
       most_due(adjustment, most_worth(lines, adjustments[..at])) > Int.max_value()
     }
+}
+
+pub spec fn has_small_counts(lines: [Line]) -> Bool {
+  lines.sum(line => line.quantity) <= Int.max_value()
+    and lines.sum(line => line.whole_weight()) <= Int.max_value()
 }
 
 // What the order would be worth with no reductions, if every charge covered all of it.

@@ -58,6 +58,9 @@ pub type Units { pub readonly runs: List<Run> }
   // The dearer units come first.
   claim rise(@runs, :net) == 0
 
+  claim @total(:quantity) <= Int.max_value()
+  claim @total(:value) <= Int.max_value() and @total(:net) <= Int.max_value()
+
 // Returns units that share `value` evenly.
 internal fn Units.new(quantity: Quantity, value: Amount) -> Units {
   proved require quantity > 0 or value == 0
@@ -77,6 +80,11 @@ internal fn Units.new(quantity: Quantity, value: Amount) -> Units {
 
 pub fn Units.quantity(self) -> Quantity {
   claim result == @total(:quantity)
+  claim never panics
+
+  prove every done in 0..=@runs.size {
+    0 <= @runs[..done].sum(run => run.count) <= @total(:quantity)
+  }
 
   @runs.sum(run => run.count)
 }
@@ -84,6 +92,11 @@ pub fn Units.quantity(self) -> Quantity {
 // Returns what the units were worth before any adjustment.
 pub fn Units.value(self) -> Amount {
   claim result == @total(:value)
+  claim never panics
+
+  prove every done in 0..=@runs.size {
+    0 <= @runs[..done].sum(run => run.count * run.value) <= @total(:value)
+  }
 
   @runs.sum(run => run.count * run.value)
 }
@@ -91,6 +104,11 @@ pub fn Units.value(self) -> Amount {
 // Returns what the units are worth after all of their adjustments.
 pub fn Units.net(self) -> Amount {
   claim result == @total(:net)
+  claim never panics
+
+  prove every done in 0..=@runs.size {
+    0 <= @runs[..done].sum(run => run.count * run.net) <= @total(:net)
+  }
 
   @runs.sum(run => run.count * run.net)
 }
@@ -251,10 +269,20 @@ internal fn Units.saved(self) -> List<SavedRun> {
 // Applies each saved share again. Returns none if one takes a unit below zero or out of range, or
 // if the units are uneven, since they couldn't be split fairly.
 internal fn Units.restore(saved: [SavedRun]) -> Units? {
+  proved require saved.sum(run => run.count) <= Int.max_value()
+  proved require saved.sum(run => run.count * run.gross()) <= Int.max_value()
+
   var runs = List<Run>()
-  for SavedRun { count, value, shares } in saved {
+  for at, SavedRun { count, value, shares } in saved {
+    invariant total_of(runs, :quantity) == saved[..at].sum(each => each.count)
+    invariant max(total_of(runs, :value), total_of(runs, :net))
+      <= saved[..at].sum(each => each.count * each.gross())
+
     var run = Run.new(count, value)
-    for share in shares {
+    for done, share in shares {
+      invariant run.count == count and run.value == value
+      invariant run.net <= value + shares[..done].sum(each => max(each.amount, 0))
+
       net = try Amount.of(try run.net.checked_add(share.amount))
       run = run.adjusted(count, share.adjustment, net)
     }
@@ -330,7 +358,7 @@ pub spec fn Units.is_unadjusted(self) -> Bool {
 
 pub spec fn Units.can_take(self, adjustment: Str, amount: Int) -> Bool {
   @total(:share(adjustment)) == 0
-    and @total(:net) + amount >= 0
+    and 0 <= @total(:net) + amount <= Int.max_value()
     and (@total(:quantity) > 0 or amount == 0)
 }
 
@@ -345,6 +373,9 @@ pub spec fn Units.is_adjusted(self, was: Units, adjustment: Str) -> Bool {
     @total(figure) == was.total(figure) + figure.part_of(adjustment, @total(:net) - was.total(:net))
   }
 }
+
+// A saved unit's value with all of its charges.
+pub spec fn SavedRun.gross(self) -> Int { @value + @shares.sum(share => max(share.amount, 0)) }
 
 pub spec fn Units.total(self, figure: Figure) -> Int { total_of(@runs, figure) }
 

@@ -231,6 +231,24 @@ spec fn room_in(held: Units, kind: Kind, amount: Int) -> Int {
   }
 }
 
+spec fn are_stakes(
+  stakes: [Stake],
+  order: Map<Text, Units>,
+  lines: [Line],
+  adjustment: Adjustment,
+  amount: Int,
+  covered: [Int],
+) -> Bool {
+  opaque
+  stakes.size == covered.size and lines.size == order.size and every index, at in covered {
+    0 <= at < order.size
+      and stakes[index].room == room_in(order.value_at(at), adjustment.kind, amount)
+      and stakes[index].quantity == order.value_at(at).total(:quantity)
+      and stakes[index].measure
+        == measure_of(adjustment.basis, lines[at], order.value_at(at).total(:net))
+  }
+}
+
 // The `covered` lines have got these shares, and the others are just as they were.
 spec fn is_dealt_to(
   order: Map<Text, Units>,
@@ -268,11 +286,9 @@ proof fn dealing_accounts_for_it(
     covered.has(at) == adjustment.scope.covers(before.key_at(at))
   }
 
-  require stakes.size == covered.size, shares.sum() == min(amount, stakes.sum(stake => stake.room))
-  require every index, at in covered {
-    0 <= shares[index] <= stakes[index].room
-      and stakes[index].room == room_in(before.value_at(at), adjustment.kind, amount)
-  }
+  require are_stakes(stakes, before, lines, adjustment, amount, covered), stakes.size == shares.size
+  require shares.sum() == min(amount, stakes.sum(stake => stake.room))
+  require every index, stake in stakes { 0 <= shares[index] <= stake.room }
 
   claim is_accounted_for(
     adjustment,
@@ -302,14 +318,9 @@ proof fn dealing_is_fair(
 ) {
   require holds_lines(before, lines), is_dealt_to(order, before, adjustment, covered, shares)
   require amount == amount_due(adjustment, before.keys(), totals(before, :net))
-  require covered == adjustment.scope.positions(before.keys()), stakes.size == covered.size
+  require covered == adjustment.scope.positions(before.keys())
+  require are_stakes(stakes, before, lines, adjustment, amount, covered)
   require is_fair(division.allotments_of(stakes, shares))
-  require every index, at in covered {
-    held = before.value_at(at)
-    stakes[index].room == room_in(held, adjustment.kind, amount)
-      and stakes[index].quantity == held.total(:quantity)
-      and stakes[index].measure == measure_of(adjustment.basis, lines[at], held.total(:net))
-  }
 
   spec outcome = outcome_of_step(before, order, adjustment.id, amount - shares.sum())
   claim is_fair(allotments(adjustment, lines, outcome))
@@ -359,23 +370,15 @@ proof fn amount_is_at_most(
   most_worth_grows(lines, adjustments, at + 1)
   if adjustments[at].amount is :percent(rate) {
     worths = totals(order, :net)
-    mul_monotonic(
-      adjustments[at].scope.positions(order.keys()).sum(line => worths.get(line) else 0),
-      worth,
-      rate.units,
-    )
+    mul_monotonic(sum_at(worths, adjustments[at].scope.positions(order.keys())), worth, rate.units)
   }
 }
 
 proof fn scope_is_worth_no_more(order: Map<Text, Units>, scope: Scope) {
   spec worths = totals(order, :net)
-  claim 0
-    <= scope.positions(order.keys()).sum(at => worths.get(at) else 0)
-    <= grand_total(order, :net)
+  claim 0 <= sum_at(worths, scope.positions(order.keys())) <= grand_total(order, :net)
 
-  prove every worth in worths { worth >= 0 }
-  prove range_list(0, order.size).map(at => worths.get(at) else 0) == worths
-  prove range_list(0, order.size).sum(at => worths.get(at) else 0) == grand_total(order, :net)
+  scope_has_no_more(scope, order.keys(), worths)
 }
 
 proof fn most_worth_grows(lines: [Line], adjustments: [Adjustment], count: Int) {
@@ -422,4 +425,79 @@ proof fn sums_add(both: [Int], first: [Int], second: [Int]) {
 
   last = both.size - 1
   if last >= 0 { sums_add(both[..last], first[..last], second[..last]) }
+}
+
+proof fn stakes_are_small(
+  order: Map<Text, Units>,
+  lines: [Line],
+  adjustment: Adjustment,
+  amount: Int,
+  covered: [Int],
+  stakes: [Stake],
+) {
+  require holds_lines(order, lines),
+    has_small_counts(lines),
+    grand_total(order, :net) <= Int.max_value()
+  require covered == adjustment.scope.positions(order.keys())
+  require are_stakes(stakes, order, lines, adjustment, amount, covered)
+  claim every stake in stakes { stake.quantity > 0 or stake.room == 0 }
+
+  claim stakes.sum(stake => stake.measure) <= Int.max_value()
+  claim stakes.sum(stake => stake.quantity) <= Int.max_value()
+
+  quantities = lines.map(line => Int(line.quantity))
+  measures = match adjustment.basis {
+    :value => totals(order, :net)
+    :count => quantities
+    :weight => lines.map(line => line.whole_weight())
+  }
+
+  scope_has_no_more(adjustment.scope, order.keys(), quantities)
+  scope_has_no_more(adjustment.scope, order.keys(), measures)
+  prove stakes.map(stake => Int(stake.quantity)) == covered.map(at => quantities.get(at) else 0)
+  prove stakes.map(stake => Int(stake.measure)) == covered.map(at => measures.get(at) else 0)
+}
+
+proof fn scope_has_no_more(scope: Scope, ids: [Text], amounts: [Int]) {
+  require amounts.size == ids.size, every amount in amounts { amount >= 0 }
+  claim 0 <= sum_at(amounts, scope.positions(ids)) <= amounts.sum()
+
+  prove range_list(0, ids.size).map(at => amounts.get(at) else 0) == amounts
+  prove range_list(0, ids.size).sum(at => amounts.get(at) else 0) == amounts.sum()
+}
+
+proof fn lines_can_take_their_shares(
+  order: Map<Text, Units>,
+  lines: [Line],
+  adjustment: Adjustment,
+  amount: Int,
+  covered: [Int],
+  stakes: [Stake],
+  shares: [Int],
+) {
+  require are_stakes(stakes, order, lines, adjustment, amount, covered), shares.size == stakes.size
+  require every index, stake in stakes { 0 <= shares[index] <= stake.room }
+  require every _, held in order { held.total(:share(adjustment.id)) == 0 }
+  require amount >= 0,
+    adjustment.kind is :reduction or grand_total(order, :net) + amount <= Int.max_value()
+  claim shares.size == covered.size and every index, at in covered {
+    0 <= at < order.size
+      and order.value_at(at).can_take(adjustment.id, adjustment.kind.sign * shares[index])
+  }
+
+  prove every at in 0..order.size {
+    order.value_at(at).total(:net) <= grand_total(order, :net)
+  } by {
+    sum_without(order.values(), at, held => held.total(:net))
+  }
+
+  prove every index, at in covered {
+    0 <= at < order.size
+      and order.value_at(at).can_take(adjustment.id, adjustment.kind.sign * shares[index])
+  } by {
+    prove 0 <= at < order.size
+      and 0 <= shares[index] <= room_in(order.value_at(at), adjustment.kind, amount)
+    prove 0 <= order.value_at(at).total(:net) <= grand_total(order, :net)
+    cases adjustment.kind
+  }
 }
