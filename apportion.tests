@@ -125,7 +125,34 @@ test "totals may reach the largest Int, but not pass it" {
   expect spread([Line { ..huge, quantity: 1 }, cart[0]], []) fails :too_large
 }
 
+test "a reduction makes no room for charges past the largest Int" {
+  huge = Line { id: "sand", quantity: 1, value: :total(Int.max_value() - 1) }
+  expect spread([huge], [reduction("a", 100), charge("b", 1)]) succeeds
+  expect spread([huge], [reduction("a", 100), charge("b", 2)]) fails :too_large
+  expect spread([huge], [charge("a", 1), reduction("b", 100), charge("c", 1)]) fails :too_large
+}
+
+// The claim about :too_large would allow these to be refused.
+test "a percentage counts toward the limit as what it really comes to" {
+  lines = [
+    Line { id: "sand", quantity: 1, value: :total(Int.max_value() - 200) },
+    Line { id: "pen", quantity: 1, value: :total(100) },
+  ]
+
+  expect spread(lines, [percent("a", :charge, 100, :only(["pen"]))]).0.net() == Int.max_value()
+  expect spread(lines, [percent("a", :charge, 101, :only(["pen"]))]) fails :too_large
+  after_reduction = [reduction("a", Int.max_value() - 150), percent("b", :charge, 200)]
+  expect spread(lines, after_reduction).0.net() == 150
+}
+
 test "a refusal names what's wrong" {
+  expect "{SpreadError.duplicate_line("pen")}" == "there are two lines with the id 'pen'"
+  expect "{SpreadError.duplicate_adjustment("tax")}"
+    == "there are two adjustments with the id 'tax'"
+  expect "{SpreadError.value_without_units("pen")}"
+    == "line 'pen' has a value, but no units to carry it"
+  expect "{SpreadError.too_large}".ends_with("is over 2^63 - 1")
+  expect "{SplitError.unknown_line("pen")}" == "there's no line 'pen' to split from"
   expect "{SpreadError.unknown_line("coupon", "pen")}"
     == "'coupon' covers 'pen', which isn't a line"
   expect "{SpreadError.no_weight("freight", "pen")}"

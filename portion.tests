@@ -40,6 +40,13 @@ test "a piece can be split again" {
   expect parcel.split_off([pick("tea", 1)]) fails :unknown_line("tea")
 }
 
+test "a piece has its lines in the order of the picks, and the rest keeps those that are emptied" {
+  var order = sample_order()
+  piece = order.split_off([pick("tea", 1), pick("mug", 3), pick("tea", 1)])
+  expect piece.lines.keys() == ["tea", "mug"]
+  expect order.lines.keys() == ["mug", "tea"] and order.quantity() == 0
+}
+
 test "a split that's refused changes nothing" {
   var order = sample_order()
   expect order.split_off([pick("tea", 1), pick("pen", 0)]) fails :unknown_line("pen")

@@ -160,6 +160,11 @@ test "every unit gets the shares that the model gives it" (seed: u64) {
     }
 
     expect order.lines.map((_, units) => expanded(units, adjustments)) == model
+    for id, units in order.lines {
+      covering =
+        adjustments.count(each => if each.scope is :only(ids) { ids.has(id) } else { true })
+      expect units.runs.size <= 2 + covering
+    }
   }
 }
 
@@ -208,6 +213,7 @@ test "pieces of pieces are proportional, and have just the order's units" (seed:
     }
 
     expect json.decode<Portion>(json.encode(piece)) == piece
+    expect json.decode<Portion>(json.encode(pieces[from])) == pieces[from]
     pieces.push(piece)
     expect census(pieces, adjustments) == census([order], adjustments)
   }
