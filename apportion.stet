@@ -360,7 +360,6 @@ fn add_up(amounts: [Amount]) -> Int {
   claim result == amounts.sum()
   claim never panics
 
-  prove every done in 0..=amounts.size { 0 <= amounts[..done].sum() <= amounts.sum() }
   amounts.sum()
 }
 

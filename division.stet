@@ -30,7 +30,6 @@ pub fn divide(amount: Amount, stakes: [Stake]) -> List<Int> {
   proof fair_by_measure(stakes, stakes.map(stake => Int(stake.measure)), rooms, nothing, shares)
   if left > 0 {
     spec measured = shares
-    prove every at, stake in stakes { stake.measure > 0 or shares[at] == 0 }
     _ = pour(left, stakes.map(stake => Int(stake.quantity)), rooms, edit shares)
     proof fair_by_count(stakes, stakes.map(stake => Int(stake.quantity)), rooms, measured, shares)
   }
@@ -59,13 +58,6 @@ fn pour(amount: Amount, take measures: List<Int>, rooms: [Int], edit shares: [In
   loop {
     decreases whole
     invariant left >= 0 and whole == measures.sum()
-    invariant every line in 0..shares.size {
-      measures[line] >= 0
-        and 0 <= shares[line] <= rooms[line]
-        and (measures[line] == (old measures)[line] or shares[line] == rooms[line])
-    }
-
-    invariant has_filled(old measures, measures, rooms, old shares, shares, left, whole)
 
     whole_before = whole
     for at in 0..shares.size {

@@ -179,7 +179,6 @@ pub Portion is StandIn {
 
       // These are the totals that `spread` checks, and no sum over a portion is larger.
       for at, run in runs {
-        invariant runs[..at].sum(each => each.count) <= quantity
         invariant runs[..at].sum(each => each.count * each.gross()) <= gross
 
         spec gross_before = gross

@@ -287,6 +287,8 @@ internal fn Units.restore(saved: [SavedRun]) -> Units? {
       run = run.adjusted(count, share.adjustment, net)
     }
 
+    // No unit is worth more than its value with all of its charges.
+    proof mul_monotonic(run.net, saved[at].gross(), count)
     runs.push(run)
   }
 

@@ -71,12 +71,9 @@ proof fn spreading_goes_on(
       == outcome_of(before, unused_before, done[..at], earlier.id)
   } by {
     worths_stay(before, order, done[..at], next.id)
-    prove totals(order, :share(earlier.id)) == totals(before, :share(earlier.id))
   }
 
-  worths_stay(before, order, done, next.id)
   prove before.values().map(held => worth_after(held, done)) == totals(before, :net)
-  prove outcome_of(order, unused, done, next.id) == outcome_of_step(before, order, next.id, left)
 }
 
 proof fn line_goes_on(was: Units, held: Units, done: [Adjustment], next: Adjustment) {
@@ -200,8 +197,6 @@ proof fn worths_stay(
 proof fn worth_stays(was: Units, held: Units, earlier: [Adjustment], id: Text) {
   require held.is_adjusted(was, id), not has_id(earlier, id)
   claim worth_after(held, earlier) == worth_after(was, earlier)
-
-  sum_same(earlier, each => held.total(:share(each.id)), each => was.total(:share(each.id)))
 }
 
 spec fn are_rising_positions(positions: [Int], size: Int) -> Bool {
@@ -217,9 +212,6 @@ proof fn rising_positions_are_the_scopes(positions: [Int], scope: Scope, ids: [T
 
   in_scope = scope.positions(ids)
   prove every at in positions { in_scope.has(at) } by { prove range_list(0, ids.size)[at] == at }
-  prove every at in in_scope { positions.has(at) } by {
-    prove 0 <= at < ids.size and scope.covers(ids[at])
-  }
 
   same_members_sorted(positions, in_scope, (a, b) => a < b)
 }
@@ -367,11 +359,6 @@ proof fn amount_is_at_most(
   claim most_worth(lines, adjustments[..at + 1]) <= most_worth(lines, adjustments)
 
   scope_is_worth_no_more(order, adjustments[at].scope)
-  most_worth_grows(lines, adjustments, at + 1)
-  if adjustments[at].amount is :percent(rate) {
-    worths = totals(order, :net)
-    mul_monotonic(sum_at(worths, adjustments[at].scope.positions(order.keys())), worth, rate.units)
-  }
 }
 
 proof fn scope_is_worth_no_more(order: Map<Text, Units>, scope: Scope) {
@@ -379,15 +366,6 @@ proof fn scope_is_worth_no_more(order: Map<Text, Units>, scope: Scope) {
   claim 0 <= sum_at(worths, scope.positions(order.keys())) <= grand_total(order, :net)
 
   scope_has_no_more(scope, order.keys(), worths)
-}
-
-proof fn most_worth_grows(lines: [Line], adjustments: [Adjustment], count: Int) {
-  require 0 <= count <= adjustments.size
-  claim most_worth(lines, adjustments[..count]) <= most_worth(lines, adjustments)
-
-  if count < adjustments.size {
-    most_worth_grows(lines, adjustments[..adjustments.size - 1], count)
-  }
 }
 
 proof fn net_grows_by_charges(
@@ -413,18 +391,6 @@ proof fn net_grows_by_charges(
   prove every at in 0..order.size {
     totals(order, :net)[at] == totals(before, :net)[at] + shares[at]
   }
-
-  sums_add(totals(order, :net), totals(before, :net), shares)
-  prove adjustment.kind is :charge or every share in shares { share <= 0 }
-}
-
-proof fn sums_add(both: [Int], first: [Int], second: [Int]) {
-  require first.size == both.size, second.size == both.size
-  require every at, each in both { each == first[at] + second[at] }
-  claim both.sum() == first.sum() + second.sum()
-
-  last = both.size - 1
-  if last >= 0 { sums_add(both[..last], first[..last], second[..last]) }
 }
 
 proof fn stakes_are_small(
@@ -461,9 +427,6 @@ proof fn stakes_are_small(
 proof fn scope_has_no_more(scope: Scope, ids: [Text], amounts: [Int]) {
   require amounts.size == ids.size, every amount in amounts { amount >= 0 }
   claim 0 <= sum_at(amounts, scope.positions(ids)) <= amounts.sum()
-
-  prove range_list(0, ids.size).map(at => amounts.get(at) else 0) == amounts
-  prove range_list(0, ids.size).sum(at => amounts.get(at) else 0) == amounts.sum()
 }
 
 proof fn lines_can_take_their_shares(

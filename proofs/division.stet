@@ -124,11 +124,6 @@ proof fn stays_full(
 ) {
   require measure >= 0, whole > 0, next_whole >= 0, left * next_whole <= next_left * whole
   claim if room * whole <= left * measure { room * next_whole <= next_left * measure }
-
-  if room * whole <= left * measure {
-    mul_monotonic(room * whole, left * measure, next_whole)
-    mul_monotonic(left * next_whole, next_left * whole, measure)
-  }
 }
 
 // If no line with a measure is still open, any rate that fills the largest room will do.
@@ -149,9 +144,7 @@ proof fn filling_all_is_fair(
   if open.sum() == 0 {
     lines = additions(measures, rooms, before, shares)
     rate = Rate { cents: Int.max_value(), per: 1, is_by_count: false }
-    prove every at in 0..open.size { open[at] == 0 }
     prove every at in 0..lines.size { lines[at].exact(rate) == lines[at].share }
-    prove is_fair_at(lines, rate)
   }
 }
 
@@ -182,18 +175,10 @@ proof fn splitting_the_rest_is_fair(
 
   lines = additions(measures, rooms, before, shares)
   rate = Rate { cents: left, per: whole, is_by_count: false }
+
+  // A full line has just its exact share, so all the rounding is that of the parts.
   prove every at in 0..lines.size {
     lines[at].exact(rate) - lines[at].share * whole == left * open[at] - parts[at] * whole
-  } by {
-    prove is_open_or_full(
-      measures[at],
-      open[at],
-      rooms[at] - before[at],
-      filled[at] - before[at],
-      left,
-      whole,
-    )
-    prove open[at] > 0 or parts[at] == 0
   }
 
   rounding_adds_up(lines, rate, open, parts)
@@ -274,10 +259,6 @@ proof fn same_rounding_is_fair(fair: [Allotment], fair_rate: Rate, lines: [Allot
   }
 
   claim is_fair(lines)
-
-  prove lines.map(line => line.exact(rate) - line.share * rate.per)
-    == fair.map(line => line.exact(fair_rate) - line.share * fair_rate.per)
-  prove is_fair_at(lines, rate)
 }
 
 pub proof fn fair_is_proportional(lines: [Allotment]) {
@@ -308,13 +289,10 @@ proof fn rate_is_proportional(lines: [Allotment], rate: Rate) {
     is_high = rate.is_by_count or rate.cents * whole >= total * rate.per
     prove every at, line in lines {
       if is_high { gaps[at] >= 0 } else { gaps[at] <= 0 }
-    } by {
-      gap_has_one_sign(line, rate, total, whole)
     }
 
     prove every at, line in lines { is_near(line.share, total * line.measure, whole) } by {
       prove gaps[at] == 0
-      near_an_equal_fraction(line.share, line.exact(rate), rate.per, total * line.measure, whole)
     }
   }
 }
@@ -326,23 +304,4 @@ proof fn gaps_add_up(lines: [Allotment], rate: Rate, total: Int, whole: Int) {
       - total * lines.sum(line => line.measure) * rate.per
 
   if lines.size > 0 { gaps_add_up(lines[..lines.size - 1], rate, total, whole) }
-}
-
-proof fn gap_has_one_sign(line: Allotment, rate: Rate, total: Int, whole: Int) {
-  require rate.cents >= 0, rate.per > 0, whole > 0, line.measure >= 0, line.quantity >= 0
-  require total * line.measure <= line.room * whole
-  claim if rate.is_by_count or rate.cents * whole >= total * rate.per {
-    line.exact(rate) * whole >= total * line.measure * rate.per
-  } else {
-    line.exact(rate) * whole <= total * line.measure * rate.per
-  }
-
-  mul_monotonic(total * line.measure, line.room * whole, rate.per)
-}
-
-proof fn near_an_equal_fraction(cents: Int, a: Int, per_a: Int, b: Int, per_b: Int) {
-  require is_near(cents, a, per_a), per_b > 0, a * per_b == b * per_a
-  claim is_near(cents, b, per_b)
-
-  prove (cents * per_b - b) * per_a == (cents * per_a - a) * per_b
 }

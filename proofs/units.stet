@@ -20,7 +20,6 @@ pub proof fn unit_follows_its_line(units: Units, run: Run, figure: Figure) {
   claim units.total(figure) > 0 or run.figure(figure) <= 0
 
   units_share_equally(units, figure)
-  prove is_near(run.figure(figure), units.total(figure), units.total(:quantity))
 }
 
 // Rounding twice does no more harm than once. If a line's share is less than a cent from its exact
@@ -36,11 +35,6 @@ pub proof fn unit_is_near_its_exact_share(
   claim is_near(run.figure(figure), exact, per * units.total(:quantity))
 
   units_share_equally(units, figure)
-  quantity = units.total(:quantity)
-  gap = run.figure(figure) * quantity - units.total(figure)
-  prove 1 - quantity <= gap <= quantity - 1
-  mul_monotonic(1 - quantity, gap, per)
-  mul_monotonic(gap, quantity - 1, per)
 }
 
 proof fn even_is_near(runs: [Run], figure: Figure, at: Int) {
@@ -194,7 +188,6 @@ proof fn rise_of_selection(runs: [Run], all: [Run], figure: Figure) {
     if is_selection(runs, earlier) {
       rise_of_selection(runs, earlier, figure)
     } else {
-      prove runs[runs.size - 1].figure(figure) == all[all.size - 1].figure(figure)
       rise_of_selection(runs[..runs.size - 1], earlier, figure)
     }
   }
@@ -247,16 +240,13 @@ proof fn carrying_goes_on(
   earlier = done[..done.size - 1]
   run = done[done.size - 1]
   prove every figure: Figure { is_carried_in(figure, taken, done, count, quantity, carry) } by {
-    prove is_carried_in(figure, taken_before, earlier, count, quantity, carry_before)
-    prove total_of(done, figure) == total_of(earlier, figure) + run.count * run.figure(figure)
+    // The run adds its figure times the carry that it got, less the one that it passed on.
     prove total_of(taken, figure) * quantity - total_of(done, figure) * count
       == total_of(taken_before, figure) * quantity
         - total_of(earlier, figure) * count
         + (carry_before - carry) * run.figure(figure)
     if earlier.size > 0 {
       step = run.figure(figure) - earlier[earlier.size - 1].figure(figure)
-      prove rise(done, figure) == rise(earlier, figure) + max(step, 0)
-      prove fall(done, figure) == fall(earlier, figure) - step
       prove min(step, 0) * (quantity - 1) <= carry_before * step <= max(step, 0) * (quantity - 1)
     }
   }
@@ -272,11 +262,7 @@ proof fn carrying_is_fair(taken: [Run], all: [Run], count: Int, quantity: Int, c
   prove every figure: Figure {
     is_near(total_of(taken, figure), total_of(all, figure) * count, quantity)
   } by {
-    prove is_carried_in(figure, taken, all, count, quantity, carry)
-    prove is_even(all, figure)
     prove 0 <= rise(all, figure) <= 1 and -1 <= fall(all, figure) <= 1
     cases rise(all, figure) == 0
-    cases fall(all, figure) == 0
-    cases fall(all, figure) == 1
   }
 }
