@@ -99,7 +99,7 @@ pub fn spread(lines: [Line], adjustments: [Adjustment]) -> (Portion, Map<Text, A
   values = order.map((_, line) => line.value())
   prove values.map(value => Int(value)) == totals(order, :value)
   prove values.sum() == grand_total(order, :value)
-  var gross = add_up(values)
+  var gross = values.sum()
   var applied = Set<Text>(), unused = Map<Text, Amount>()
   for done, adjustment in adjustments {
     invariant holds_lines(order, lines)
@@ -192,7 +192,7 @@ fn amount_of(order: Map<Text, Units>, adjustment: Adjustment) -> Amount fails Sp
       worths = covered.map(at => order.value_at(at).net())
       prove worths.map(worth => Int(worth)) == covered.map(at => totals(order, :net).get(at) else 0)
       prove worths.sum() == sum_at(totals(order, :net), covered)
-      base = add_up(worths)
+      base = worths.sum()
       prove due == percent_of(base, rate)
       base.mul_div(rate.units, hundred_percent.units, :half_up) else fail :too_large
     }
@@ -353,14 +353,6 @@ fn stake_of(line: Line, held: Units, adjustment: Adjustment, amount: Amount) -> 
   }
 
   Stake { measure, quantity, room }
-}
-
-fn add_up(amounts: [Amount]) -> Int {
-  proved require amounts.sum() <= Int.max_value()
-  claim result == amounts.sum()
-  claim never panics
-
-  amounts.sum()
 }
 
 fn plus(a: Int, b: Int) -> Int fails SpreadError { a.checked_add(b) else fail :too_large }
