@@ -11,6 +11,8 @@
   by count, since dropping it would lose the seller a charge or the buyer a discount.
 - **Which units does a split take?** The caller gives a line and a quantity, and no serial numbers.
   A line's units can differ by a cent, so the split takes a proportional mix of them.
+- **Does rule 6 cover a saved portion whose text was edited?** Yes. Text whose units are too uneven to
+  split fairly is refused when it's read, though the package never writes any.
 
 ## Rules that must always hold
 1. No reduction takes a unit below zero, even if a later charge would bring it back up.
@@ -20,9 +22,9 @@
 4. However the whole is split up, the pieces add back to every line and every adjustment exactly.
 5. A split takes just the units that were asked for. No unit is split off twice, and a split that's
    refused changes nothing.
-6. For each adjustment, each line's share and each unit's is less than a cent from its exact share.
-   For each line of each split, the piece's value, net and shares are less than a cent from their
-   exact part of what it's split from.
+6. For each adjustment, each line's share and each unit's is less than a cent from its exact share,
+   which for a unit is an equal part of its line's. For each line of each split, the piece's value,
+   net and shares are less than a cent from their exact part of what it's split from.
 
 ## Other rules
 - A scope is a set: the order of its ids, and any repeats, make no difference. It may be empty.

@@ -65,29 +65,58 @@ convert one from outside with `Quantity.of(n)` or `Amount.of(n)`.
 - **Among a line's units,** evenly. They never differ in net by more than a cent.
 - **A split** takes a proportional mix of each line's units. For each line, the piece's value, net
   and shares are less than a cent from their exact part of the portion that it's split from.
+- **Each adjustment, and each line of a split, is rounded by itself.** So odd cents can add up over
+  many of them. One unit from each of 200 lines of "2 for 10.01" comes to 1002.00, and leaves 1000.00.
 
 Time and memory don't depend on quantities. A line has at most two runs, and one more for each
 adjustment that covers it, and each run lists its shares. Spreading ten adjustments over each of
 50,000 lines, with 25 billion units, takes about half a second and 380 MB.
 
 ## What's proved
-For every call that returns:
-- No unit is below zero, after any of its adjustments.
+The claims are at the top of `spread` and `Portion.split_off`, and on the types `Run` and `Units`.
+rules.stet, division.stet and evenness.stet define their terms, and the lemmas are in proofs/. They
+assume std's own claims, and that memory doesn't run out.
+
+Of `spread`, and each adjustment that it applies:
 - The whole order has each line's quantity and value, as they were given.
-- A line outside an adjustment's scope has no share of it.
-- The shares of a fixed amount and its unused part add up to it exactly.
-- Applying an adjustment leaves a part unused only if no line in scope can bear any more.
-- A piece and the rest add back to what was split: in quantity, value, net and the share of every
+- The shares and the unused part add up to the amount. For a percentage, that's of what its scope is
+  worth by then, rounded half up.
+- A part is unused only if a reduction has taken every line in scope to zero, or a charge covers no
+  units. Nothing else is reported as unused.
+- Each line's share is less than a cent from its exact share. That's in proportion to the basis, with
+  what a line can't bear moved to the others as above, and nothing rounded.
+- Each unit's share is less than a cent from an equal part of its line's share, and of its line's
+  exact share.
+- No reduction raises a unit, no charge lowers one, and no unit outside the scope has a share.
+- No unit is below zero after any adjustment. Each lists just the shares that it has, once each and in
+  order, and they add up from its value to its net.
+- It always ends, and never panics. A refusal names a fault that the order really has, so one with
+  none is accepted. (For `:too_large` that's only partly proved: see below.) An order with a repeated
+  id, an unknown line, a missing weight or a value without units is always refused.
+
+Of `split_off`, on any portion, even a piece or one that was read back:
+- It takes just the quantities that were picked. It's refused exactly when a line is unknown or has
+  too few, and then it changes nothing. It always ends, and never panics.
+- The piece and the rest add back to what was split: in quantity, value, net and the share of every
   adjustment, both line by line and as a whole. That holds of each split, so it holds of any series.
-- A split takes just the quantities that were picked. It's refused exactly when a line is unknown or
-  has too few, and then it changes nothing.
-- Splitting a line's units leaves each with the value and the shares of a unit that was there before.
+- Between them they have just the units that there were, each with the value and the shares that it had.
+- For each line, the piece's value, net and shares are less than a cent from their exact part.
+
+In any portion, no unit is below zero, and a line's units are at most a cent apart in value, in net and
+in each share. `quantity()`, `value()`, `net()` and `share_of(id)` add up the units correctly, whenever
+they return.
 
 ## What's only tested
-- That shares are in proportion and rounded as above, and what a percentage comes to. Each unit's
-  shares are compared with a model that deals single cents.
-- That a line's units stay even, its runs stay few, and a piece is proportional.
-- Which orders `spread` refuses, and that the totals of those it accepts can't overflow. Arithmetic is
-  checked at run time, so a slip there would panic and not give a wrong amount.
-- That a saved portion reads back the same. Each read checks that no unit goes below zero and that the
-  totals fit. It can't notice other edits to the text.
+- Who gets an odd cent: which line, which unit, and which side of a split. Each unit's shares are
+  compared with a model that deals single cents, and splits with examples.
+- Just where `:too_large` begins. It's proved not to refuse an order that would fit with no
+  reductions and with each percentage taken of the whole order. That it refuses every order whose
+  value with charges is too large, and accepts the others that have percentages, is tested.
+- That a whole portion's totals, and `share_of`, can't overflow. Arithmetic is checked at run time, so
+  a slip there would panic and not give a wrong amount.
+- That a line's runs stay few, which lines a piece and the rest list, and the words of each refusal.
+- That a saved portion reads back the same.
+
+## What's checked at run time
+Each read of a saved portion checks that no unit goes below zero, that each line's units are as even
+as the package leaves them, and that the totals fit. It can't notice other edits to the text.
