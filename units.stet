@@ -251,6 +251,7 @@ internal fn Units.split_off(edit self, count: Quantity) -> Units {
     )
   }
 
+  proof parts_fit(taken, kept, before)
   proof selection_is_even(taken, before)
   proof selection_is_even(kept, before)
   proof carrying_is_fair(taken, before, count, quantity, carry)

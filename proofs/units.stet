@@ -266,3 +266,14 @@ proof fn carrying_is_fair(taken: [Run], all: [Run], count: Int, quantity: Int, c
     cases rise(all, figure) == 0
   }
 }
+
+// Neither side of a split is negative in these figures, so neither is over the whole.
+proof fn parts_fit(taken: [Run], kept: [Run], all: [Run]) {
+  require every figure: Figure {
+    total_of(taken, figure) + total_of(kept, figure) == total_of(all, figure)
+  }
+
+  claim max(total_of(taken, :quantity), total_of(kept, :quantity)) <= total_of(all, :quantity)
+  claim max(total_of(taken, :value), total_of(kept, :value)) <= total_of(all, :value)
+  claim max(total_of(taken, :net), total_of(kept, :net)) <= total_of(all, :net)
+}
