@@ -10,12 +10,35 @@ trap 'rm -rf "$work"' EXIT
 # Prints the README's code block in that language.
 readme_block() { sed -n "/^\`\`\`$1\$/,/^\`\`\`\$/p" "$package/README.md" | sed '1d;$d'; }
 
+# Makes one of the package's own programs the importer's main file.
+use_program() { sed 's|^import apportion|import shop/apportion|' "$package/$1" > src/main.stet; }
+
+# A program that claims nothing shouldn't have to wait for the package's proofs.
+release_without_proofs() {
+  stet release > report 2>&1 || { cat report; exit 1; }
+  if grep '^Proved' report; then
+    echo "a program with no claims had to prove the package's"
+    exit 1
+  fi
+}
+
 stet new "$work/shop" tool empty
 cd "$work/shop"
 stet add "$package" shop/apportion
 
-# The README's example can be released, and prints what the README says.
-readme_block stet > src/main.stet
+# A program can rely on the package's claims.
+use_program test/importers/relying.stet
 stet release
+[ "$(out/main)" = "refund 667" ]
+
+# The README's example prints what the README says.
+readme_block stet > src/main.stet
+release_without_proofs
 out/main > printed
 readme_block text | diff - printed
+
+# The demo also saves a portion, and reads it back.
+use_program demo/main.stet
+stet accept
+release_without_proofs
+out/main
