@@ -13,7 +13,7 @@ pub data Stake { measure: Measure, quantity: Quantity, room: Amount }
 
 // Returns each line's share of `amount`, in proportion to its measure as far as its room allows.
 // What the lines that have a measure can't bear goes by count to those that have none.
-pub fn divide(amount: Amount, stakes: [Stake]) -> List<Int> {
+internal fn divide(amount: Amount, stakes: [Stake]) -> List<Int> {
   proved require every stake in stakes { stake.quantity > 0 or stake.room == 0 }
   proved require stakes.sum(stake => stake.measure) <= Int.max_value()
   proved require stakes.sum(stake => stake.quantity) <= Int.max_value()

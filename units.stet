@@ -323,13 +323,17 @@ pub spec fn sum_for(shares: [Share], adjustment: Text) -> Int {
 
 spec fn Run.is_like(self, other: Run) -> Bool { @value == other.value and @shares == other.shares }
 
-// Whether this is `was`, with whatever share of an adjustment brings it to its net.
+// Whether this is `was`, with whatever share of an adjustment brings it to its net. It takes the
+// share apart, since an importer's proof can't build one from an id of any length.
 pub spec fn Run.is_adjusted(self, was: Run, adjustment: Str) -> Bool {
   @value == was.value
     and if @net == was.net {
       @shares == was.shares
     } else {
-      @shares == was.shares + [Share { adjustment, amount: @net - was.net }]
+      @shares.last() is some(added)
+        and @shares == was.shares + [added]
+        and added.adjustment == adjustment
+        and added.amount == @net - was.net
     }
 }
 

@@ -451,7 +451,7 @@ proof fn lines_can_take_their_shares(
   prove every at in 0..order.size {
     order.value_at(at).total(:net) <= grand_total(order, :net)
   } by {
-    sum_without(order.values(), at, held => held.total(:net))
+    line_is_worth_no_more(order, at)
   }
 
   prove every index, at in covered {
@@ -463,4 +463,16 @@ proof fn lines_can_take_their_shares(
     prove 0 <= order.value_at(at).total(:net) <= grand_total(order, :net)
     cases adjustment.kind
   }
+}
+
+proof fn line_is_worth_no_more(order: Map<Text, Units>, at: Int) {
+  require 0 <= at < order.size
+  claim order.value_at(at).total(:net) <= grand_total(order, :net)
+
+  // An importer's proof needs this step, though the package's own doesn't.
+  prove every held in order.values() { held.total(:net) >= 0 } by {
+    units.net_is_not_negative(held)
+  }
+
+  sum_without(order.values(), at, held => held.total(:net))
 }

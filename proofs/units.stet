@@ -277,3 +277,10 @@ proof fn parts_fit(taken: [Run], kept: [Run], all: [Run]) {
   claim max(total_of(taken, :value), total_of(kept, :value)) <= total_of(all, :value)
   claim max(total_of(taken, :net), total_of(kept, :net)) <= total_of(all, :net)
 }
+
+pub proof fn net_is_not_negative(units: Units) {
+  claim units.total(:net) >= 0
+
+  // This names the claim on Run, for an importer's proof.
+  prove every run in units.runs { run.net >= 0 }
+}
