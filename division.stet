@@ -68,6 +68,7 @@ fn pour(amount: Amount, take measures: List<Int>, rooms: [Int], edit shares: [In
           and (measures[line] == (old measures)[line] or shares[line] == rooms[line])
       }
 
+      // Only a line whose exact share is too much for it has dropped out.
       invariant has_filled(old measures, measures, rooms, old shares, shares, left, whole)
       invariant whole <= whole_before
       invariant whole < whole_before or every line in 0..at {

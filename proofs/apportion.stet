@@ -453,16 +453,6 @@ proof fn lines_can_take_their_shares(
   } by {
     line_is_worth_no_more(order, at)
   }
-
-  prove every index, at in covered {
-    0 <= at < order.size
-      and order.value_at(at).can_take(adjustment.id, adjustment.kind.sign * shares[index])
-  } by {
-    prove 0 <= at < order.size
-      and 0 <= shares[index] <= room_in(order.value_at(at), adjustment.kind, amount)
-    prove 0 <= order.value_at(at).total(:net) <= grand_total(order, :net)
-    cases adjustment.kind
-  }
 }
 
 proof fn line_is_worth_no_more(order: Map<Text, Units>, at: Int) {
@@ -474,5 +464,6 @@ proof fn line_is_worth_no_more(order: Map<Text, Units>, at: Int) {
     units.net_is_not_negative(held)
   }
 
+  // So the order is worth this line, and no less than zero for the others.
   sum_without(order.values(), at, held => held.total(:net))
 }

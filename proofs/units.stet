@@ -141,6 +141,8 @@ proof fn rise_after_dealing(runs: [Run], before: [Run], adjustment: Str, figure:
     earlier = runs[..runs.size - 1]
     source = if is_dealt(earlier, before, adjustment) { before } else { before[..before.size - 1] }
     rise_after_dealing(earlier, source, adjustment, figure)
+
+    // The last step is between these two runs.
     adjusting_adds_a_share(runs[runs.size - 1], before[before.size - 1], adjustment, figure)
     adjusting_adds_a_share(earlier[earlier.size - 1], source[source.size - 1], adjustment, figure)
   }
@@ -263,7 +265,6 @@ proof fn carrying_is_fair(taken: [Run], all: [Run], count: Int, quantity: Int, c
     is_near(total_of(taken, figure), total_of(all, figure) * count, quantity)
   } by {
     prove 0 <= rise(all, figure) <= 1 and -1 <= fall(all, figure) <= 1
-    cases rise(all, figure) == 0
   }
 }
 
