@@ -1,6 +1,6 @@
 #!/bin/sh
-# Adds the package to another program, as a user would. That program's release proves whatever it
-# needs of the package again, and can fail where the package's own proofs pass.
+# Adds the package to another program, as a user would, and releases that. slow/relying.sh does the
+# same for a program that has claims of its own.
 
 set -eu
 package=$PWD
@@ -9,9 +9,6 @@ trap 'rm -rf "$work"' EXIT
 
 # Prints the README's code block in that language.
 readme_block() { sed -n "/^\`\`\`$1\$/,/^\`\`\`\$/p" "$package/README.md" | sed '1d;$d'; }
-
-# Makes one of the package's own programs the importer's main file.
-use_program() { sed 's|^import apportion|import shop/apportion|' "$package/$1" > src/main.stet; }
 
 # A program that claims nothing shouldn't have to wait for the package's proofs.
 release_without_proofs() {
@@ -26,11 +23,6 @@ stet new "$work/shop" tool empty
 cd "$work/shop"
 stet add "$package" shop/apportion
 
-# A program can rely on the package's claims.
-use_program test/importers/relying.stet
-stet release
-[ "$(out/main)" = "refund 667" ]
-
 # The README's example prints what the README says.
 readme_block stet > src/main.stet
 release_without_proofs
@@ -38,7 +30,7 @@ out/main > printed
 readme_block text | diff - printed
 
 # The demo also saves a portion, and reads it back.
-use_program demo/main.stet
+sed 's|^import apportion|import shop/apportion|' "$package/demo/main.stet" > src/main.stet
 stet accept
 release_without_proofs
 out/main

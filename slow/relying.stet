@@ -1,5 +1,5 @@
 // A program whose own claims rest on the package's, so that its release has to prove those again.
-// test/importers.sh releases it from outside the package.
+// relying.sh releases it from outside the package.
 
 import apportion { Adjustment, Amount, Figure, Line, Pick, Portion, Run }
 
