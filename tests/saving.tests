@@ -76,3 +76,27 @@ test "a saved line has its dearer units first" {
 test "a line that's saved twice is refused" {
   expect json.try_decode<Portion>(`{"mug":[],"mug":[]}`) is none
 }
+
+test "the limit on saved totals is for all of the lines together" {
+  most = Int.max_value()
+  expect are_readable_lines(saved_run(most - 1, 0, []), saved_run(1, 0, []))
+  expect not are_readable_lines(saved_run(most, 0, []), saved_run(1, 0, []))
+  expect are_readable_lines(saved_run(1, most - 1, []), saved_run(1, 1, []))
+  expect not are_readable_lines(saved_run(1, most, []), saved_run(1, 1, []))
+  expect are_readable_lines(saved_run(1, most - 1, [1 - most]), saved_run(1, 0, [1]))
+  expect not are_readable_lines(saved_run(1, most, [-most]), saved_run(1, 0, [1]))
+}
+
+fn are_readable_lines(mug: Str, tea: Str) -> Bool {
+  json.try_decode<Portion>("\{\"mug\":[{mug}],\"tea\":[{tea}]}") is not none
+}
+
+// `==` ignores the order of a portion's lines, so that's compared too.
+test "any ids read back as they were, and in their order" (drawn: [Text]) {
+  ids = Set.of(drawn + ["Mug", "mug", " mug", "", "\"", "\\", "é"]).keys()
+  lines = ids.map(id => Line { id, quantity: 3, value: :total(100) })
+  fees = ids.map(id => Adjustment { id, kind: :charge, amount: :fixed(10), scope: :only([id]) })
+  (order, _) = apportion.spread(lines, fees)
+  read_back = json.decode<Portion>(json.encode(order))
+  expect read_back == order and read_back.lines.keys() == ids
+}
