@@ -1,6 +1,10 @@
 # Notes
 
 ## Open questions about the spec
+- **Should a series of splits stay near its exact part too?** Only each split does. Of 1,000 screws
+  at 0.01 with 70% off, 400 that come back one at a time are refunded nothing, and 400 at once 1.20.
+  The last ones make up for it, if they come back. To stay within a cent, a portion would have to
+  remember its earlier splits, which changes the saved format and some of today's answers.
 - **Does "by value" mean a line's first value, or what it's worth by then?** The adjustments are
   stacked and ordered, so it's what the line is worth after the earlier ones, charges included. A
   reduction that's listed after a charge can use that charge up. List it first to prevent that.
@@ -33,8 +37,8 @@
   picks, and a line that's emptied stays in the rest with no units.
 - Rounding can add up over several adjustments, and over the lines of a piece. Nothing evens that
   out, since a line's refund shouldn't depend on what else comes back with it.
-- Two splits of one unit each can differ by a cent from one split of two. Over many small splits
-  such cents can build up, but never past what the line was paid.
+- Two splits of one unit each can differ from one split of two, by a cent in net and by two in a
+  share. Over many small splits such cents can build up, but never past what the line was paid.
 - A run lists no share of 0.
 - A saved portion is refused if a line's units are uneven in a way that the package never writes:
   two are over a cent apart in value, net or a share, those with the odd cent of one of these aren't

@@ -67,6 +67,8 @@ convert one from outside with `Quantity.of(n)` or `Amount.of(n)`.
   and shares are less than a cent from their exact part of the portion that it's split from.
 - **Each adjustment, and each line of a split, is rounded by itself.** So odd cents can add up over
   many of them. One unit from each of 200 lines of "2 for 10.01" comes to 1002.00, and leaves 1000.00.
+  They can add up over a series of splits too, by less than a cent for each, so split units that
+  come back together in one call.
 
 Time and memory don't depend on quantities. A line has at most two runs, and one more for each
 adjustment that covers it, and each run lists its shares. Spreading ten adjustments over each of

@@ -83,3 +83,25 @@ test "a line's refund doesn't depend on what else comes back with it" {
     expect whole.split_off([pick(line.id, 1)]).lines[line.id] == piece.lines[line.id]
   }
 }
+
+// Each of these splits is within a cent of its exact part, as rule 6 asks.
+test "odd cents can build up over many small splits, and the last ones make up for them" {
+  screws = Line { id: "screw", quantity: 1000, value: :per_unit(1) }
+  sale = Adjustment { id: "sale", kind: :reduction, amount: :percent(70) }
+  var (order, _) = apportion.spread([screws], [sale])
+  var at_once = copy order, refunds = List<Int>()
+  for _ in 0..1000 { refunds.push(order.split_off([pick("screw", 1)]).net()) }
+  expect at_once.split_off([pick("screw", 400)]).net() == 120
+  expect refunds[..400].sum() == 0 and refunds.sum() == 300
+}
+
+test "two splits of one unit can differ by two cents from one split of two" {
+  bolts = Line { id: "bolt", quantity: 1000, value: :total(104_99) }
+  var (order, _) =
+    apportion.spread([bolts], [Adjustment { id: "fee", kind: :charge, amount: :fixed(2) }])
+  var at_once = copy order
+  expect at_once.split_off([pick("bolt", 2)]).share_of("fee") == 0
+  for _ in 0..2 {
+    expect order.split_off([pick("bolt", 1)]).share_of("fee") == 1
+  }
+}
