@@ -5,6 +5,9 @@
   at 0.01 with 70% off, 400 that come back one at a time are refunded nothing, and 400 at once 1.20.
   The last ones make up for it, if they come back. To stay within a cent, a portion would have to
   remember its earlier splits, which changes the saved format and some of today's answers.
+- **Do runs have to stay compact with thousands of adjustments on one line?** They don't, since each
+  run lists all of its shares. Keeping each share once for the line would mend that, but would
+  change `Run.shares` and the saved format.
 - **Does "by value" mean a line's first value, or what it's worth by then?** The adjustments are
   stacked and ordered, so it's what the line is worth after the earlier ones, charges included. A
   reduction that's listed after a charge can use that charge up. List it first to prevent that.

@@ -43,7 +43,7 @@ demo/main.stet is a longer example, with weights, saving and a piece that's spli
 | `share_of(id)` | What an adjustment adds. It's negative for a reduction, and 0 for any id that has no share there. |
 | `portion.lines[id]` | One line's `Units`, which has those four calls too. |
 | `units.runs` | The units that are exactly alike: their `count`, and the `value`, `shares` and `net` of each. |
-| `json.encode(portion)`, `json.decode<Portion>(text)` | Saves a portion, and reads it back. Save the rest again after each split. |
+| `json.encode(portion)`, `json.decode<Portion>(text)` | Saves a portion, and reads it back. Save the rest again after each split, since an older copy still has the units. |
 
 | An adjustment's | Is one of |
 |-|-|
@@ -72,12 +72,14 @@ convert one from outside with `Quantity.of(n)` or `Amount.of(n)`.
 
 Time and memory don't depend on quantities. A line has at most two runs, and one more for each
 adjustment that covers it, and each run lists its shares. Spreading ten adjustments over each of
-50,000 lines, with 25 billion units, takes about half a second and 380 MB.
+50,000 lines, with 25 billion units, takes about half a second and 380 MB. A line of many units
+grows with the square of its adjustments: it's saved in about 360 KB with 100, and 36 MB with 1,000.
 
 ## What's proved
 The claims are at the top of `spread` and `Portion.split_off`, and on the types `Run` and `Units`.
 rules.stet, division.stet and evenness.stet define their terms, and the lemmas are in proofs/. They
-assume std's own claims, and that memory doesn't run out.
+assume std's own claims, and that memory doesn't run out. Your program needn't prove them. If its own
+claims rely on them, as slow/relying.stet's do, it proves them again, which takes about a minute once.
 
 Of `spread`, and each adjustment that it applies:
 - The whole order has each line's quantity and value, as they were given.
@@ -116,8 +118,10 @@ they return.
   value with charges is too large, and accepts the others that have percentages, is tested.
 - That a whole portion's totals, and `share_of`, can't overflow. Arithmetic is checked at run time, so
   a slip there would panic and not give a wrong amount.
-- That a line's runs stay few, which lines a piece and the rest list, and the words of each refusal.
+- That a line's runs stay few, which lines a piece and the rest list, which line and count a refused
+  split names, and the words of each refusal.
 - That a saved portion reads back the same.
+- That a program which imports the package can be released.
 
 ## What's checked at run time
 Each read of a saved portion checks that no unit goes below zero, that each line's units are as even
