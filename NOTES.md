@@ -1,27 +1,10 @@
 # Notes
 
 ## Open questions about the spec
-- **Should a series of splits stay near its exact part too?** Only each split does. Of 1,000 screws
-  at 0.01 with 70% off, 400 that come back one at a time are refunded nothing, and 400 at once 1.20.
-  The last ones make up for it, if they come back. To stay within a cent, a portion would have to
-  remember its earlier splits, which changes the saved format and some of today's answers.
-- **Do runs have to stay compact with thousands of adjustments on one line?** They don't, since each
-  run lists all of its shares. Keeping each share once for the line would mend that, but would
-  change `Run.shares` and the saved format.
-- **Does "by value" mean a line's first value, or what it's worth by then?** The adjustments are
-  stacked and ordered, so it's what the line is worth after the earlier ones, charges included. A
-  reduction that's listed after a charge can use that charge up. List it first to prevent that.
-- **Is a part "unusable" as soon as one line can't bear its share?** No. It moves to the other lines
-  in scope, and is unusable only once all of them are at zero.
-- **Who bears an adjustment when the lines in scope measure nothing,** as with a charge by value on
-  free goods, or a reduction by weight once only weightless lines have any value left? They share it
-  by count, since dropping it would lose the seller a charge or the buyer a discount.
-- **Which units does a split take?** The caller gives a line and a quantity, and no serial numbers.
-  A line's units can differ by a cent, so the split takes a proportional mix of them.
-- **Does rule 6 cover a saved portion whose text was edited?** Yes. Text whose units are too uneven to
-  split fairly is refused when it's read, though the package never writes any.
+None.
 
 ## Rules that must always hold
+These hold whatever the adjustments' bases.
 1. No reduction takes a unit below zero, even if a later charge would bring it back up.
 2. An adjustment never touches a line outside its scope.
 3. Every cent of an adjustment is either on a unit or reported as unused, and none is unused while
@@ -32,19 +15,44 @@
 6. For each adjustment, each line's share and each unit's is less than a cent from its exact share,
    which for a unit is an equal part of its line's. For each line of each split, the piece's value,
    net and shares are less than a cent from their exact part of what it's split from.
+7. A charge that every later adjustment leaves out changes no line's share of any other adjustment,
+   and no other's unused part. They're the same as if it weren't in the list.
+8. A reduction never takes more from a line than its base, and never uses up a charge that it leaves
+   out: it doesn't take the line's worth below the sum of what's left of those charges.
 
 ## Other rules
+- An adjustment has one base, which is worked out for each line in its scope, and is never below
+  zero. It's the line's value with its shares of all earlier adjustments (the default), the same
+  without its shares of named ones, the line's value alone, or what's left of one earlier charge.
+- What's left of a charge is the line's share of it, less the reductions made on it so far. Leaving
+  out a charge leaves out those reductions too, but not a charge that's made on it.
+- A base of list value leaves out every earlier charge, and a base on one charge all the others.
+- The names that a base leaves out are a set, and may be none. Naming the adjustment itself or a
+  later one makes no difference.
+- A percentage is of the sum of the bases in scope, and by value means in proportion to the bases.
+  With the default base, a reduction that's listed after a charge can use that charge up.
+- The limits of rule 8 are on a line as a whole, and not on each of its units.
+- What one line can't bear moves to the others in scope, and is unused only once all of them are at
+  their limits. With the default base, that's at zero.
+- Lines that measure nothing, such as those whose base is zero or that have no weight, share by
+  count whatever no other line can.
+- An order is refused if a base leaves out an id that isn't among its adjustments, or is on something
+  that isn't an earlier charge. The refusal names the adjustment and that id.
+- A split is given a line and a quantity, and takes a proportional mix of the line's units.
 - A scope is a set: the order of its ids, and any repeats, make no difference. It may be empty.
 - A line may have a quantity of 0. It bears nothing.
 - Picks of the same line add up. A piece has just the lines that were picked, in the order of the
   picks, and a line that's emptied stays in the rest with no units.
 - Rounding can add up over several adjustments, and over the lines of a piece. Nothing evens that
   out, since a line's refund shouldn't depend on what else comes back with it.
-- Two splits of one unit each can differ from one split of two, by a cent in net and by two in a
-  share. Over many small splits such cents can build up, but never past what the line was paid.
-- A run lists no share of 0.
-- A saved portion is refused if a line's units are uneven in a way that the package never writes:
-  two are over a cent apart in value, net or a share, those with the odd cent of one of these aren't
-  side by side (counting the last as next to the first), or a dearer one follows a cheaper one.
+- Each split is rounded by itself, so a series of them needn't stay near its exact part. Two splits
+  of one unit each can differ from one split of two, by a cent in net and by two in a share. Over
+  many small splits such cents can build up, but never past what the line was paid.
+- A run lists all of its shares but those of 0, so runs needn't stay compact with hundreds of
+  adjustments on one line.
+- Rule 6 covers a saved portion whose text was edited. So one is refused if a line's units are uneven
+  in a way that the package never writes: two are over a cent apart in value, net or a share, those
+  with the odd cent of one of these aren't side by side (counting the last as next to the first), or
+  a dearer one follows a cheaper one.
 - An order is too large if its quantity, its weight, or its value with all of its charges is over
   2^63 - 1, whatever its reductions, or if a percentage comes to more than that.
