@@ -6,6 +6,7 @@ pub module
 part rules, proofs/apportion
 
 import ./amounts
+import ./bases { Footing, Ledger }
 import ./division { Allotment, Stake, is_fair, is_proportional }
 import ./portion { grand_total }
 import ./terms
@@ -21,6 +22,7 @@ pub type Percent = terms.Percent
 pub type Extent = terms.Extent
 pub type Scope = terms.Scope
 pub type Basis = terms.Basis
+pub type Base = terms.Base
 pub type Adjustment = terms.Adjustment
 pub type SpreadError = terms.SpreadError
 pub type Portion = portion.Portion
@@ -100,6 +102,7 @@ pub fn spread(lines: [Line], adjustments: [Adjustment]) -> (Portion, Map<Text, A
   prove values.map(value => Int(value)) == totals(order, :value)
   prove values.sum() == grand_total(order, :value)
   var gross = values.sum()
+  var ledger = Ledger.new(lines.size, adjustments)
   var applied = Set<Text>(), unused = Map<Text, Amount>()
   for done, adjustment in adjustments {
     invariant holds_lines(order, lines)
@@ -110,11 +113,11 @@ pub fn spread(lines: [Line], adjustments: [Adjustment]) -> (Portion, Map<Text, A
 
     proof amount_is_at_most(order, lines, adjustments, done)
     if not applied.add(adjustment.id) { fail :duplicate_adjustment(adjustment.id) }
-    amount = amount_of(order, adjustment)
+    amount = amount_of(order, ledger, adjustment)
     if adjustment.kind is :charge { gross = plus(gross, amount) }
     spec before = order
     spec unused_before = unused
-    left = apply(edit order, lines, adjustment, amount)
+    left = apply(edit order, edit ledger, lines, adjustment, amount)
     if left > 0 { unused[adjustment.id] = left }
     proof net_grows_by_charges(before, order, lines, adjustment, left)
     proof sense_goes_on(lines, adjustments[..done], adjustment)
@@ -175,7 +178,8 @@ fn units_of(lines: [Line]) -> Map<Text, Units> fails SpreadError {
   order
 }
 
-fn amount_of(order: Map<Text, Units>, adjustment: Adjustment) -> Amount fails SpreadError {
+fn amount_of(order: Map<Text, Units>, ledger: Ledger, adjustment: Adjustment) -> Amount
+    fails SpreadError {
   proved require grand_total(order, :net) <= Int.max_value()
   spec due = amount_due(adjustment, order.keys(), totals(order, :net))
   claim if succeeds { result == due }
@@ -189,7 +193,7 @@ fn amount_of(order: Map<Text, Units>, adjustment: Adjustment) -> Amount fails Sp
     :percent(rate) => {
       proof scope_is_worth_no_more(order, adjustment.scope)
       covered = positions_in_scope(order, adjustment)
-      worths = covered.map(at => order.value_at(at).net())
+      worths = ledger.footings(order, adjustment.base, covered).map(footing => footing.base)
       prove worths.map(worth => Int(worth)) == covered.map(at => totals(order, :net).get(at) else 0)
       prove worths.sum() == sum_at(totals(order, :net), covered)
       base = worths.sum()
@@ -202,6 +206,7 @@ fn amount_of(order: Map<Text, Units>, adjustment: Adjustment) -> Amount fails Sp
 // Applies one adjustment, and returns the part of it that couldn't be used.
 fn apply(
   edit order: Map<Text, Units>,
+  edit ledger: Ledger,
   lines: [Line],
   adjustment: Adjustment,
   amount: Amount,
@@ -219,11 +224,15 @@ fn apply(
   }
 
   covered = positions_in_scope(order, adjustment)
-  stakes = stakes_of(order, lines, adjustment, amount, covered)
-  proof stakes_are_small(order, lines, adjustment, amount, covered, stakes)
+  footings = ledger.footings(order, adjustment.base, covered)
+  stakes = stakes_of(lines, adjustment, amount, covered, footings)
+  proof stakes_are_small(order, lines, adjustment, amount, covered, footings, stakes)
   shares = division.divide(amount, stakes)
-  proof lines_can_take_their_shares(order, lines, adjustment, amount, covered, stakes, shares)
+  proof lines_can_take_their_shares(
+    order, lines, adjustment, amount, covered, footings, stakes, shares,
+  )
   deal(edit order, adjustment, covered, shares)
+  ledger.record(adjustment, covered, shares)
   proof dealing_accounts_for_it(
     old order,
     order,
@@ -231,10 +240,21 @@ fn apply(
     adjustment,
     amount,
     covered,
+    footings,
     stakes,
     shares,
   )
-  proof dealing_is_fair(old order, order, lines, adjustment, amount, covered, stakes, shares)
+  proof dealing_is_fair(
+    old order,
+    order,
+    lines,
+    adjustment,
+    amount,
+    covered,
+    footings,
+    stakes,
+    shares,
+  )
   amount - shares.sum()
 }
 
@@ -296,17 +316,16 @@ fn positions_in_scope(order: Map<Text, Units>, adjustment: Adjustment) -> List<I
 }
 
 fn stakes_of(
-  order: Map<Text, Units>,
   lines: [Line],
   adjustment: Adjustment,
   amount: Amount,
   covered: [Int],
+  footings: [Footing],
 ) -> List<Stake> fails SpreadError {
-  proved require holds_lines(order, lines),
-    has_small_counts(lines),
-    are_rising_positions(covered, order.size)
+  proved require has_small_counts(lines), are_rising_positions(covered, lines.size)
+  proved require footings.size == covered.size
   claim if succeeds {
-    are_stakes(result, order, lines, adjustment, amount, covered)
+    are_stakes(result, lines, adjustment, amount, covered, footings)
   }
 
   claim if succeeds {
@@ -323,32 +342,28 @@ fn stakes_of(
 
   claim never panics
 
-  covered.map(at => stake_of(lines[at], order.value_at(at), adjustment, amount))
+  List.filled_by(
+    covered.size,
+    index => stake_of(lines[covered[index]], footings[index], adjustment, amount),
+  )
 }
 
-fn stake_of(line: Line, held: Units, adjustment: Adjustment, amount: Amount) -> Stake
+fn stake_of(line: Line, footing: Footing, adjustment: Adjustment, amount: Amount) -> Stake
     fails SpreadError {
-  proved require held.total(:quantity) == line.quantity, line.whole_weight() <= Int.max_value()
+  proved require line.whole_weight() <= Int.max_value()
   claim fails == (adjustment.basis is :weight and line.unit_weight is none)
   claim if fails problem { problem == :no_weight(adjustment.id, line.id) }
-  claim if succeeds {
-    result.room == room_in(held, adjustment.kind, amount)
-      and result.quantity == held.total(:quantity)
-      and result.measure == measure_of(adjustment.basis, line, held.total(:net))
-  }
+  claim if succeeds { is_stake(result, line, footing, adjustment, amount) }
 
-  claim if succeeds { result.quantity > 0 or result.room == 0 }
-
-  quantity = held.quantity()
-  net = held.net()
+  quantity = line.quantity
   measure = match adjustment.basis {
-    :value => net
+    :value => footing.base
     :count => quantity
     :weight => quantity * (line.unit_weight else fail :no_weight(adjustment.id, line.id))
   }
 
   room = match adjustment.kind {
-    :reduction => net
+    :reduction => footing.limit
     :charge => if quantity > 0 { amount } else { 0 }
   }
 

@@ -18,15 +18,21 @@ pub table Kind | sign: Int {
 
 pub type Percent = Decimal(4) where it >= 0
 
-// A percentage is of what the lines in scope are worth after the earlier adjustments. It's rounded
-// once, to the nearest cent, with a half going up.
+// A percentage is of the sum of the bases of the lines in scope. It's rounded once, to the nearest
+// cent, with a half going up.
 pub type Extent = fixed(Amount) | percent(Percent)
 
 // The lines that an adjustment covers, by their ids.
 pub type Scope = every_line | only(List<Text>)
 
-// What a line's share is in proportion to. Its value is the one after the earlier adjustments.
+// What a line's share is in proportion to. By value means in proportion to its base.
 pub type Basis = value | count | weight
+
+// The part of each line that an adjustment works on. It's never below zero.
+pub type Base =
+  | everything_so_far        // the line's value, with its shares of all the earlier adjustments
+  | leaving_out(List<Text>)  // the same, without its shares of the adjustments that have these ids
+  | list_value               // the line's value alone
 
 pub data Adjustment {
   id: Text,
@@ -34,6 +40,7 @@ pub data Adjustment {
   amount: Extent,
   scope: Scope = :every_line,
   basis: Basis = :value,
+  base: Base = :everything_so_far,
 }
 
 pub type SpreadError =

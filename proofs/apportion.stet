@@ -216,28 +216,34 @@ proof fn rising_positions_are_the_scopes(positions: [Int], scope: Scope, ids: [T
   same_members_sorted(positions, in_scope, (a, b) => a < b)
 }
 
-spec fn room_in(held: Units, kind: Kind, amount: Int) -> Int {
-  match kind {
-    :reduction => held.total(:net)
-    :charge => if held.total(:quantity) > 0 { amount } else { 0 }
+spec fn is_stake(
+  stake: Stake,
+  line: Line,
+  footing: Footing,
+  adjustment: Adjustment,
+  amount: Int,
+) -> Bool {
+  room = match adjustment.kind {
+    :reduction => footing.limit
+    :charge => if line.quantity > 0 { amount } else { 0 }
   }
+
+  stake.room == room
+    and stake.quantity == line.quantity
+    and stake.measure == measure_of(adjustment.basis, line, footing.base)
 }
 
 spec fn are_stakes(
   stakes: [Stake],
-  order: Map<Text, Units>,
   lines: [Line],
   adjustment: Adjustment,
   amount: Int,
   covered: [Int],
+  footings: [Footing],
 ) -> Bool {
   opaque
-  stakes.size == covered.size and lines.size == order.size and every index, at in covered {
-    0 <= at < order.size
-      and stakes[index].room == room_in(order.value_at(at), adjustment.kind, amount)
-      and stakes[index].quantity == order.value_at(at).total(:quantity)
-      and stakes[index].measure
-        == measure_of(adjustment.basis, lines[at], order.value_at(at).total(:net))
+  stakes.size == covered.size and footings.size == covered.size and every index, at in covered {
+    0 <= at < lines.size and is_stake(stakes[index], lines[at], footings[index], adjustment, amount)
   }
 }
 
@@ -268,6 +274,7 @@ proof fn dealing_accounts_for_it(
   adjustment: Adjustment,
   amount: Int,
   covered: [Int],
+  footings: [Footing],
   stakes: [Stake],
   shares: [Int],
 ) {
@@ -278,7 +285,8 @@ proof fn dealing_accounts_for_it(
     covered.has(at) == adjustment.scope.covers(before.key_at(at))
   }
 
-  require are_stakes(stakes, before, lines, adjustment, amount, covered), stakes.size == shares.size
+  require are_stakes(stakes, lines, adjustment, amount, covered, footings),
+    stakes.size == shares.size
   require shares.sum() == min(amount, stakes.sum(stake => stake.room))
   require every index, stake in stakes { 0 <= shares[index] <= stake.room }
 
@@ -305,13 +313,14 @@ proof fn dealing_is_fair(
   adjustment: Adjustment,
   amount: Int,
   covered: [Int],
+  footings: [Footing],
   stakes: [Stake],
   shares: [Int],
 ) {
   require holds_lines(before, lines), is_dealt_to(order, before, adjustment, covered, shares)
   require amount == amount_due(adjustment, before.keys(), totals(before, :net))
   require covered == adjustment.scope.positions(before.keys())
-  require are_stakes(stakes, before, lines, adjustment, amount, covered)
+  require are_stakes(stakes, lines, adjustment, amount, covered, footings)
   require is_fair(division.allotments_of(stakes, shares))
 
   spec outcome = outcome_of_step(before, order, adjustment.id, amount - shares.sum())
@@ -399,13 +408,14 @@ proof fn stakes_are_small(
   adjustment: Adjustment,
   amount: Int,
   covered: [Int],
+  footings: [Footing],
   stakes: [Stake],
 ) {
   require holds_lines(order, lines),
     has_small_counts(lines),
     grand_total(order, :net) <= Int.max_value()
   require covered == adjustment.scope.positions(order.keys())
-  require are_stakes(stakes, order, lines, adjustment, amount, covered)
+  require are_stakes(stakes, lines, adjustment, amount, covered, footings)
   claim every stake in stakes { stake.quantity > 0 or stake.room == 0 }
 
   claim stakes.sum(stake => stake.measure) <= Int.max_value()
@@ -435,10 +445,12 @@ proof fn lines_can_take_their_shares(
   adjustment: Adjustment,
   amount: Int,
   covered: [Int],
+  footings: [Footing],
   stakes: [Stake],
   shares: [Int],
 ) {
-  require are_stakes(stakes, order, lines, adjustment, amount, covered), shares.size == stakes.size
+  require are_stakes(stakes, lines, adjustment, amount, covered, footings),
+    shares.size == stakes.size
   require every index, stake in stakes { 0 <= shares[index] <= stake.room }
   require every _, held in order { held.total(:share(adjustment.id)) == 0 }
   require amount >= 0,

@@ -1,6 +1,6 @@
 // Compares the package with a slow model, which keeps every unit apart and deals single cents.
 
-import apportion { Adjustment, Basis, Kind, Line, Percent, Pick, Portion, Units }
+import apportion { Adjustment, Base, Basis, Kind, Line, Percent, Pick, Portion, Units }
 import json
 import random
 
@@ -38,43 +38,90 @@ fn in_proportion(amount: Int, measures: [Int]) -> List<Int> {
   shares
 }
 
-// Tries every set of lines as those that end at zero, until it finds the one in which just those
-// lines have an exact share that's more than they're worth.
-fn in_proportion_within(amount: Int, measures: [Int], worths: [Int]) -> List<Int> {
+// Tries every set of lines as those that end at their limits, until it finds the one in which just
+// those lines have an exact share that's over the limit.
+fn in_proportion_within(amount: Int, measures: [Int], limits: [Int]) -> List<Int> {
   lines = List.filled_by(measures.size, at => at)
-  most = lines.map(at => if measures[at] > 0 { worths[at] } else { 0 })
+  most = lines.map(at => if measures[at] > 0 { limits[at] } else { 0 })
   if amount >= most.sum() { return most }
   for set in 0..1 << lines.size {
-    is_zeroed = lines.map(at => (set >> at) % 2 == 1)
-    left = amount - lines.sum(at => if is_zeroed[at] { worths[at] } else { 0 })
-    others = lines.map(at => if is_zeroed[at] { 0 } else { measures[at] })
-    if lines.all(at => is_zeroed[at] == (left * measures[at] > worths[at] * others.sum())) {
+    is_full = lines.map(at => (set >> at) % 2 == 1)
+    left = amount - lines.sum(at => if is_full[at] { limits[at] } else { 0 })
+    others = lines.map(at => if is_full[at] { 0 } else { measures[at] })
+    if lines.all(at => is_full[at] == (left * measures[at] > limits[at] * others.sum())) {
       shares = in_proportion(left, others)
-      return lines.map(at => if is_zeroed[at] { worths[at] } else { shares[at] })
+      return lines.map(at => if is_full[at] { limits[at] } else { shares[at] })
     }
   }
 
   panic("some set of lines fits")
 }
 
+// Adds up the units' shares of the earlier adjustments that pass a test.
+fn shares_where(units: [Unit], earlier: [Adjustment], test: fn(Adjustment) -> Bool) -> Int {
+  var total = 0
+  for at, adjustment in earlier {
+    if test(adjustment) { total += units.sum(unit => unit.shares[at]) }
+  }
+
+  total
+}
+
+fn left_of(units: [Unit], earlier: [Adjustment], charge: Text) -> Int {
+  shares_where(units, earlier, each => each.id == charge)
+}
+
+fn model_base(units: [Unit], earlier: [Adjustment], base: Base) -> Int {
+  worth = units.sum(unit => unit.net())
+  cents = match base {
+    :everything_so_far => worth
+    :leaving_out(ids) => worth - shares_where(units, earlier, each => ids.has(each.id))
+    :list_value => units.sum(unit => unit.value)
+  }
+
+  max(cents, 0)
+}
+
+fn leaves_out(base: Base, charge: Text) -> Bool {
+  match base {
+    :everything_so_far => false
+    :leaving_out(ids) => ids.has(charge)
+    :list_value => true
+  }
+}
+
+// The sum of what's left of the charges that a base leaves out.
+fn model_floor(units: [Unit], earlier: [Adjustment], base: Base) -> Int {
+  earlier
+    .filter(each => each.kind is :charge and leaves_out(base, each.id))
+    .sum(charge => left_of(units, earlier, charge.id))
+}
+
 // Applies an adjustment to the units of each line, and returns its unused part.
-fn model_apply(edit order: [List<Unit>], lines: [Line], adjustment: Adjustment) -> Int {
-  var counts = List<Int>(), worths = List<Int>(), weights = List<Int>()
+fn model_apply(
+  edit order: [List<Unit>],
+  lines: [Line],
+  earlier: [Adjustment],
+  adjustment: Adjustment,
+) -> Int {
+  var counts = List<Int>(), bases = List<Int>(), limits = List<Int>(), weights = List<Int>()
   for at, line in lines {
     is_covered = if adjustment.scope is :only(ids) { ids.has(line.id) } else { true }
     covered = if is_covered { order[at][..] } else { order[at][..0] }
     counts.push(covered.size)
-    worths.push(covered.sum(unit => unit.net()))
+    bases.push(model_base(covered, earlier, adjustment.base))
+    spare = covered.sum(unit => unit.net()) - model_floor(covered, earlier, adjustment.base)
+    limits.push(spare.clamp(0, bases[at]))
     weights.push(covered.size * (line.unit_weight else panic("each line has a weight")))
   }
 
   amount: Int = match adjustment.amount {
     :fixed(cents) => cents
-    :percent(rate) => (worths.sum() * rate.units + 500_000) / 1_000_000
+    :percent(rate) => (bases.sum() * rate.units + 500_000) / 1_000_000
   }
 
   measures = match adjustment.basis {
-    :value => worths
+    :value => bases
     :count => counts
     :weight => weights
   }
@@ -83,9 +130,9 @@ fn model_apply(edit order: [List<Unit>], lines: [Line], adjustment: Adjustment) 
   if adjustment.kind is :charge {
     shares = in_proportion(amount, if measures.sum() > 0 { measures } else { counts })
   } else {
-    shares = in_proportion_within(amount, measures, worths)
+    shares = in_proportion_within(amount, measures, limits)
     unmeasured = List.filled_by(lines.size, at => if measures[at] == 0 { counts[at] } else { 0 })
-    for at, share in in_proportion_within(amount - shares.sum(), unmeasured, worths) {
+    for at, share in in_proportion_within(amount - shares.sum(), unmeasured, limits) {
       shares[at] += share
     }
   }
@@ -113,7 +160,17 @@ fn expanded(units: Units, adjustments: [Adjustment]) -> List<Unit> {
   })
 }
 
-// Draws a small order, so that ties, free goods and reductions that don't fit are common.
+// Draws a base for one of `count` adjustments. It may leave out any of them, and name one twice.
+fn draw_base(edit rng: random.Rng, count: Int) -> Base {
+  match rng.below(4) {
+    0 => :everything_so_far
+    1 => :list_value
+    else => :leaving_out(List.filled_by(rng.below(5), _ => "adjustment {rng.below(count)}"))
+  }
+}
+
+// Draws a small order, so that ties, free goods and reductions that don't fit are common. A third
+// of the orders name no base.
 fn draw_order(edit rng: random.Rng) -> (List<Line>, List<Adjustment>) {
   var lines = List<Line>(), adjustments = List<Adjustment>()
   for at in 0..rng.below(6) {
@@ -123,7 +180,9 @@ fn draw_order(edit rng: random.Rng) -> (List<Line>, List<Adjustment>) {
     lines.push(Line { id: "line {at}", quantity, value: :total(value), unit_weight: rng.below(4) })
   }
 
-  for at in 0..rng.below(7) {
+  count = rng.below(7)
+  has_bases = rng.below(3) > 0
+  for at in 0..count {
     var ids = lines.map(line => line.id)
     rng.shuffle(edit ids)
     ids.truncate(rng.below(4))
@@ -137,6 +196,7 @@ fn draw_order(edit rng: random.Rng) -> (List<Line>, List<Adjustment>) {
       },
       scope: if rng.below(2) == 0 { :every_line } else { :only(ids) },
       basis: Basis.all[rng.below(3)],
+      base: if has_bases { draw_base(edit rng, count) } else { :everything_so_far },
     })
   }
 
@@ -145,7 +205,7 @@ fn draw_order(edit rng: random.Rng) -> (List<Line>, List<Adjustment>) {
 
 test "every unit gets the shares that the model gives it" (seed: u64) {
   var rng = random.new(seed)
-  for _ in 0..10 {
+  for _ in 0..30 {
     (lines, adjustments) = draw_order(edit rng)
     (order, unused) = apportion.spread(lines, adjustments)
     var model = lines.map(line => {
@@ -153,8 +213,8 @@ test "every unit gets the shares that the model gives it" (seed: u64) {
       model_units(line.quantity, value)
     })
 
-    for adjustment in adjustments {
-      left = model_apply(edit model, lines, adjustment)
+    for at, adjustment in adjustments {
+      left = model_apply(edit model, lines, adjustments[..at], adjustment)
       expect unused.get(adjustment.id).map(cents => Int(cents))
         == if left > 0 { some(left) } else { none }
     }

@@ -1,0 +1,76 @@
+// Works out each line's base for an adjustment, and the most that a reduction may take from it.
+
+import ./amounts { Amount }
+import ./terms { Adjustment, Base }
+import ./units { Units }
+
+// A line's base, and the `limit` on what a reduction with that base may take from it.
+pub data Footing { base: Amount, limit: Amount }
+
+// A line's share of one adjustment, and the charge that it's a part of, if any.
+data Entry { adjustment: Text, charge: Text?, share: Int }
+
+// Each line's shares so far, at the line's own position. Its runs have them too, but each run lists
+// them all again, which would make a line with many adjustments slow to read.
+pub type Ledger { is_kept: Bool, lines: List<List<Entry>> }
+
+// An order that names no base never reads its ledger, so nothing is written there.
+internal fn Ledger.new(line_count: Size, adjustments: [Adjustment]) -> Ledger {
+  Ledger {
+    is_kept: adjustments.any(adjustment => adjustment.base is not :everything_so_far),
+    lines: List.filled(line_count, List<Entry>()),
+  }
+}
+
+// Notes how much of an adjustment each of the `covered` lines has borne.
+internal fn Ledger.record(edit self, adjustment: Adjustment, covered: [Int], shares: [Int]) {
+  if not @is_kept { return }
+  charge = if adjustment.kind is :charge { some(adjustment.id) } else { none }
+  for index, at in covered {
+    share = adjustment.kind.sign * shares[index]
+    if share != 0 {
+      @lines[at].push(Entry { adjustment: adjustment.id, charge, share })
+    }
+  }
+}
+
+// Returns the footing of each of the `covered` lines.
+internal fn Ledger.footings(
+  self,
+  order: Map<Text, Units>,
+  base: Base,
+  covered: [Int],
+) -> List<Footing> {
+  if base is :everything_so_far {
+    return covered.map(at => {
+      net = order.value_at(at).net()
+      Footing { base: net, limit: net }
+    })
+  }
+
+  names = if base is :leaving_out(ids) { Set.of(ids) } else { Set<Text>() }
+  covered.map(at => footing_of(order.value_at(at), @lines[at], base, names))
+}
+
+// `names` has the ids that the base lists, since there can be as many as there are lines.
+fn footing_of(held: Units, entries: [Entry], base: Base, names: Set<Text>) -> Footing {
+  var counted = i128(held.value()), protected = i128(0)
+  for entry in entries {
+    if entry.charge is some(charge) and is_left_out(charge, base, names) {
+      protected += entry.share
+    } else if not is_left_out(entry.adjustment, base, names) {
+      counted += entry.share
+    }
+  }
+
+  cents = max(counted, 0)
+  Footing { base: Int(cents), limit: Int(min(cents, max(held.net() - protected, 0))) }
+}
+
+fn is_left_out(id: Str, base: Base, names: Set<Text>) -> Bool {
+  match base {
+    :everything_so_far => false
+    :leaving_out(_) => names.has(id)
+    :list_value => true
+  }
+}

@@ -1,0 +1,141 @@
+// Orders whose adjustments name their bases, as a shop would write them.
+
+import apportion { Adjustment, Amount, Base, Extent, Line, Pick, Portion }
+import json
+
+fn item(id: Str, value: Amount) -> Line { Line { id, quantity: 1, value: :per_unit(value) } }
+
+fn charge(id: Str, amount: Extent, base: Base = :everything_so_far) -> Adjustment {
+  Adjustment { id, kind: :charge, amount, base }
+}
+
+fn reduction(id: Str, amount: Extent, base: Base = :everything_so_far) -> Adjustment {
+  Adjustment { id, kind: :reduction, amount, base }
+}
+
+fn by_count(adjustment: Adjustment) -> Adjustment { Adjustment { ..adjustment, basis: :count } }
+
+fn only(line: Str, adjustment: Adjustment) -> Adjustment {
+  Adjustment { ..adjustment, scope: :only([line]) }
+}
+
+fn shares(order: Portion, id: Str) -> List<Int> { order.lines.map((_, line) => line.share_of(id)) }
+fn nets(order: Portion) -> List<Int> { order.lines.map((_, line) => Int(line.net())) }
+
+test "two taxes that leave each other out don't compound, whichever is first" {
+  taxes = Base.leaving_out(["gst", "pst"])
+  var adjustments: List<Adjustment> = [
+    charge("gst", :percent(5), taxes),
+    charge("pst", :percent(7), taxes),
+  ]
+  if each(false, true) { adjustments.reverse() }
+  (order, unused) = apportion.spread([item("coat", 100_00)], adjustments)
+  expect order.share_of("gst") == 5_00 and order.share_of("pst") == 7_00
+  expect order.net() == 112_00 and unused.is_empty()
+}
+
+test "an order with bases is saved, and a return from it has its own taxes" {
+  lines = [item("book", 20_00), Line { id: "toy", quantity: 2, value: :per_unit(15_00) }]
+  (order, unused) = apportion.spread(lines, [
+    by_count(charge("ship", :fixed(9_00))),
+    only("toy", charge("pst", :percent(7), :leaving_out(["ship"]))),
+    charge("gst", :percent(5), :leaving_out(["pst"])),
+  ])
+
+  expect shares(order, "ship") == [3_00, 6_00]
+  expect shares(order, "pst") == [0, 2_10]
+  expect shares(order, "gst") == [1_15, 1_80]
+  expect order.net() == 64_05 and unused.is_empty()
+
+  var saved = json.decode<Portion>(json.encode(order))
+  expect saved.split_off([Pick { line: "toy", quantity: 1 }]).net() == 19_95
+}
+
+test "a tax can leave out a coupon" {
+  (order, unused) = apportion.spread(
+    [item("kettle", 50_00)],
+    [reduction("coupon", :fixed(10_00)), charge("tax", :percent(8), :leaving_out(["coupon"]))],
+  )
+
+  expect order.share_of("tax") == 4_00 and order.net() == 44_00 and unused.is_empty()
+}
+
+test "reductions of list value don't compound, and leave the charges" {
+  (order, unused) = apportion.spread(
+    [item("desk", 200_00)],
+    [
+      charge("fee", :fixed(10_00)),
+      reduction("first", :percent(60), :list_value),
+      reduction("second", :percent(60), :list_value),
+    ],
+  )
+
+  expect order.share_of("first") == -120_00 and order.share_of("second") == -80_00
+  expect order.net() == 10_00 and unused == Map.of_pairs([("second", 40_00)])
+}
+
+fn with_goods_coupon(amount: Amount) -> (Portion, Map<Text, Amount>) {
+  apportion.spread(
+    [item("book", 10_00), item("toy", 30_00)],
+    [
+      by_count(charge("ship", :fixed(10_00))),
+      by_count(reduction("coupon", :fixed(amount), :leaving_out(["ship"]))),
+    ],
+  )
+}
+
+test "what a line's base can't bear moves to the others" {
+  (order, unused) = with_goods_coupon(30_00)
+  expect shares(order, "coupon") == [-10_00, -20_00] and unused.is_empty()
+}
+
+test "a coupon that leaves out the shipping doesn't use it up" {
+  (order, unused) = with_goods_coupon(50_00)
+  expect shares(order, "coupon") == [-10_00, -30_00] and nets(order) == [5_00, 5_00]
+  expect unused == Map.of_pairs([("coupon", 10_00)])
+}
+
+test "a base that would be below zero is zero" {
+  (order, unused) = apportion.spread(
+    [item("a", 10_00), item("b", 10_00)],
+    [
+      by_count(charge("ship", :fixed(10_00))),
+      only("a", reduction("coupon", :fixed(14_00))),
+      charge("tax", :percent(10), :leaving_out(["ship"])),
+    ],
+  )
+
+  expect shares(order, "tax") == [0, 1_00] and nets(order) == [1_00, 16_00] and unused.is_empty()
+}
+
+test "a reduction takes nothing from a line that's below the charges that it leaves out" {
+  (order, unused) = apportion.spread(
+    [item("a", 10_00)],
+    [
+      charge("ship", :fixed(5_00)),
+      reduction("gift", :fixed(12_00)),
+      reduction("sale", :percent(10), each(:list_value, :leaving_out(["gift", "ship"]))),
+    ],
+  )
+
+  expect order.net() == 3_00 and unused == Map.of_pairs([("sale", 1_00)])
+}
+
+test "a charge by value goes by count if every base is zero" {
+  lines = [item("a", 0), Line { id: "b", quantity: 2, value: :total(0) }]
+  (order, _) = apportion.spread(lines, [
+    only("a", charge("ship", :fixed(5_00))),
+    charge("fee", :fixed(3_00), :list_value),
+  ])
+
+  expect shares(order, "fee") == [1_00, 2_00]
+}
+
+test "leaving out nothing, itself or a later adjustment is the same as the default" {
+  lines = [item("a", 10_00), item("b", 7_77)]
+  ship = by_count(charge("ship", :fixed(5_00)))
+  fee = charge("fee", :fixed(1_00))
+  names: List<Text> = each([], ["sale"], ["fee", "sale", "fee"])
+  expect apportion.spread(lines, [ship, reduction("sale", :percent(90), :leaving_out(names)), fee])
+    == apportion.spread(lines, [ship, reduction("sale", :percent(90)), fee])
+}
