@@ -7,7 +7,7 @@ import ./units { Units }
 // A line's base, and the `limit` on what a reduction with that base may take from it.
 pub data Footing { base: Amount, limit: Amount }
 
-// A line's share of one adjustment, and the charge that it's a part of, if any.
+// A line's share of one adjustment, and the charge that it is or that it reduces, if any.
 data Entry { adjustment: Text, charge: Text?, share: Int }
 
 // Each line's shares so far, at the line's own position. Its runs have them too, but each run lists
@@ -25,13 +25,19 @@ internal fn Ledger.new(line_count: Size, adjustments: [Adjustment]) -> Ledger {
 // Notes how much of an adjustment each of the `covered` lines has borne.
 internal fn Ledger.record(edit self, adjustment: Adjustment, covered: [Int], shares: [Int]) {
   if not @is_kept { return }
-  charge = if adjustment.kind is :charge { some(adjustment.id) } else { none }
+  charge = charge_of(adjustment)
   for index, at in covered {
     share = adjustment.kind.sign * shares[index]
     if share != 0 {
       @lines[at].push(Entry { adjustment: adjustment.id, charge, share })
     }
   }
+}
+
+// A charge that's made on another is a charge of its own.
+fn charge_of(adjustment: Adjustment) -> Text? {
+  if adjustment.kind is :charge { return adjustment.id }
+  if adjustment.base is :on(charge) { charge } else { none }
 }
 
 // Returns the footing of each of the `covered` lines.
@@ -52,14 +58,13 @@ internal fn Ledger.footings(
   covered.map(at => footing_of(order.value_at(at), @lines[at], base, names))
 }
 
-// `names` has the ids that the base lists, since there can be as many as there are lines.
 fn footing_of(held: Units, entries: [Entry], base: Base, names: Set<Text>) -> Footing {
-  var counted = i128(held.value()), protected = i128(0)
+  var counted = i128(if base is :on(_) { 0 } else { held.value() }), protected = i128(0)
   for entry in entries {
-    if entry.charge is some(charge) and is_left_out(charge, base, names) {
-      protected += entry.share
-    } else if not is_left_out(entry.adjustment, base, names) {
-      counted += entry.share
+    match role_of(entry, base, names) {
+      :counted => counted += entry.share
+      :protected => protected += entry.share
+      :ignored => {}
     }
   }
 
@@ -67,10 +72,16 @@ fn footing_of(held: Units, entries: [Entry], base: Base, names: Set<Text>) -> Fo
   Footing { base: Int(cents), limit: Int(min(cents, max(held.net() - protected, 0))) }
 }
 
-fn is_left_out(id: Str, base: Base, names: Set<Text>) -> Bool {
+// A share that's left out is protected if it's part of a charge that's left out.
+type Role = counted | protected | ignored
+
+// `names` has the ids that the base lists, since there can be as many as there are lines.
+fn role_of(entry: Entry, base: Base, names: Set<Text>) -> Role {
   match base {
-    :everything_so_far => false
-    :leaving_out(_) => names.has(id)
-    :list_value => true
+    :everything_so_far => :counted
+    :leaving_out(_) if entry.charge is some(charge) and names.has(charge) => :protected
+    :leaving_out(_) => if names.has(entry.adjustment) { :ignored } else { :counted }
+    :on(charge) if entry.charge == charge => :counted
+    :on(_) | :list_value => if entry.charge is none { :ignored } else { :protected }
   }
 }

@@ -28,11 +28,13 @@ pub type Scope = every_line | only(List<Text>)
 // What a line's share is in proportion to. By value means in proportion to its base.
 pub type Basis = value | count | weight
 
-// The part of each line that an adjustment works on. It's never below zero.
+// The part of each line that an adjustment works on. It's never below zero. What's left of a charge
+// is the line's share of it less the reductions on it, and leaving it out leaves those out too.
 pub type Base =
   | everything_so_far        // the line's value, with its shares of all the earlier adjustments
   | leaving_out(List<Text>)  // the same, without its shares of the adjustments that have these ids
   | list_value               // the line's value alone
+  | on(Text)                 // what's left of the earlier charge that has this id, and nothing else
 
 pub data Adjustment {
   id: Text,

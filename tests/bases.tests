@@ -139,3 +139,85 @@ test "leaving out nothing, itself or a later adjustment is the same as the defau
   expect apportion.spread(lines, [ship, reduction("sale", :percent(90), :leaving_out(names)), fee])
     == apportion.spread(lines, [ship, reduction("sale", :percent(90)), fee])
 }
+
+const furnishings: List<Line> = [
+  Line { ..item("lamp", 40_00), unit_weight: 1 },
+  Line { ..item("rug", 10_00), unit_weight: 3 },
+]
+
+const half_price_shipping: List<Adjustment> = [
+  Adjustment { ..charge("ship", :fixed(8_00)), basis: :weight },
+  reduction("member", :percent(50), :on("ship")),
+]
+
+test "vouchers for shipping take only what's left of it, and are left out with it" {
+  (order, unused) = apportion.spread(
+    furnishings,
+    half_price_shipping + [
+      reduction("voucher", :fixed(10_00), :on("ship")),
+      charge("tax", :percent(10), :leaving_out(["ship"])),
+    ],
+  )
+
+  expect shares(order, "ship") == [2_00, 6_00]
+  expect shares(order, "member") == [-1_00, -3_00]
+  expect shares(order, "voucher") == [-1_00, -3_00]
+  expect shares(order, "tax") == [4_00, 1_00]
+  expect order.net() == 55_00 and unused == Map.of_pairs([("voucher", 6_00)])
+}
+
+const fuel = charge("fuel", :percent(25), :on("ship"))
+
+test "a surcharge is on what's left of the shipping, and a coupon can leave out both" {
+  coupon = reduction("coupon", :fixed(60_00), :leaving_out(["ship", "fuel"]))
+  (order, unused) = apportion.spread(furnishings, half_price_shipping + [fuel, coupon])
+  expect shares(order, "fuel") == [25, 75]
+  expect shares(order, "coupon") == [-40_00, -10_00]
+  expect nets(order) == [1_25, 3_75] and unused == Map.of_pairs([("coupon", 10_00)])
+}
+
+test "a surcharge is a charge of its own" {
+  coupon = reduction("coupon", :fixed(60_00), :leaving_out(["ship"]))
+  expect nets(apportion.spread(furnishings, half_price_shipping + [fuel, coupon]).0) == [1_00, 3_00]
+
+  voucher = reduction("voucher", :percent(100), :on("ship"))
+  (order, _) = apportion.spread(furnishings, half_price_shipping + [fuel, voucher])
+  expect shares(order, "voucher") == [-1_00, -3_00]
+}
+
+test "a reduction on a charge can be left out by itself, and is left out once with its charge" {
+  tax = charge("tax", :percent(10), :leaving_out(["member"]))
+  expect apportion.spread(furnishings, half_price_shipping + [tax]).0.share_of("tax") == 5_80
+
+  on_goods = Adjustment { ..tax, base: :leaving_out(["member", "ship"]) }
+  expect apportion.spread(furnishings, half_price_shipping + [on_goods]).0.share_of("tax") == 5_00
+}
+
+test "no other reduction lessens a charge, but a voucher still leaves the other charges" {
+  (order, unused) = apportion.spread(
+    [item("a", 10_00)],
+    [
+      charge("ship", :fixed(5_00)),
+      charge("wrap", :fixed(1_00)),
+      reduction("gift", :fixed(14_00)),
+      reduction("voucher", :percent(100), :on("ship")),
+    ],
+  )
+
+  expect order.share_of("voucher") == -1_00 and order.net() == 1_00
+  expect unused == Map.of_pairs([("voucher", 4_00)])
+}
+
+test "the limits are on a line as a whole, and not on each unit" {
+  (order, _) = apportion.spread(
+    [Line { id: "pen", quantity: 2, value: :total(3) }],
+    [
+      charge("ship", :fixed(1)),
+      charge("wrap", :fixed(1)),
+      reduction("voucher", :fixed(5), :on("ship")),
+    ],
+  )
+
+  runs = order.lines["pen"].runs
+  expect runs.map(run => (run.share_of("ship"), run.share_of("voucher"))) == [(0, -1), (1, 0)]
+}

@@ -67,16 +67,22 @@ fn shares_where(units: [Unit], earlier: [Adjustment], test: fn(Adjustment) -> Bo
   total
 }
 
+fn reduces(adjustment: Adjustment, charge: Text) -> Bool {
+  adjustment.kind is :reduction and adjustment.base == :on(charge)
+}
+
 fn left_of(units: [Unit], earlier: [Adjustment], charge: Text) -> Int {
-  shares_where(units, earlier, each => each.id == charge)
+  shares_where(units, earlier, each => each.id == charge or reduces(each, charge))
 }
 
 fn model_base(units: [Unit], earlier: [Adjustment], base: Base) -> Int {
   worth = units.sum(unit => unit.net())
   cents = match base {
     :everything_so_far => worth
-    :leaving_out(ids) => worth - shares_where(units, earlier, each => ids.has(each.id))
+    :leaving_out(ids) => worth
+      - shares_where(units, earlier, each => ids.any(id => each.id == id or reduces(each, id)))
     :list_value => units.sum(unit => unit.value)
+    :on(charge) => left_of(units, earlier, charge)
   }
 
   max(cents, 0)
@@ -87,6 +93,7 @@ fn leaves_out(base: Base, charge: Text) -> Bool {
     :everything_so_far => false
     :leaving_out(ids) => ids.has(charge)
     :list_value => true
+    :on(other) => other != charge
   }
 }
 
@@ -161,10 +168,12 @@ fn expanded(units: Units, adjustments: [Adjustment]) -> List<Unit> {
 }
 
 // Draws a base for one of `count` adjustments. It may leave out any of them, and name one twice.
-fn draw_base(edit rng: random.Rng, count: Int) -> Base {
-  match rng.below(4) {
+fn draw_base(edit rng: random.Rng, earlier: [Adjustment], count: Int) -> Base {
+  charges = earlier.filter(each => each.kind is :charge)
+  match rng.below(6) {
     0 => :everything_so_far
     1 => :list_value
+    2 | 3 if not charges.is_empty() => :on(charges[rng.below(charges.size)].id)
     else => :leaving_out(List.filled_by(rng.below(5), _ => "adjustment {rng.below(count)}"))
   }
 }
@@ -196,7 +205,7 @@ fn draw_order(edit rng: random.Rng) -> (List<Line>, List<Adjustment>) {
       },
       scope: if rng.below(2) == 0 { :every_line } else { :only(ids) },
       basis: Basis.all[rng.below(3)],
-      base: if has_bases { draw_base(edit rng, count) } else { :everything_so_far },
+      base: if has_bases { draw_base(edit rng, adjustments, count) } else { :everything_so_far },
     })
   }
 
