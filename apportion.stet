@@ -43,6 +43,7 @@ pub fn spread(lines: [Line], adjustments: [Adjustment]) -> (Portion, Map<Text, A
   // It's refused only for a fault that it really has, and is never accepted with one.
   claim if fails problem { has_fault(lines, adjustments, problem) }
   claim if succeeds { makes_sense(lines, adjustments) and has_small_counts(lines) }
+  claim if succeeds { has_sound_bases(adjustments) }
   claim terminates
   claim never panics
 
@@ -98,11 +99,13 @@ pub fn spread(lines: [Line], adjustments: [Adjustment]) -> (Portion, Map<Text, A
   }
 
   var order = units_of(lines)
+  names_a_base = adjustments.any(adjustment => adjustment.base is not :everything_so_far)
+  if names_a_base { check_bases(adjustments) }
   values = order.map((_, line) => line.value())
   prove values.map(value => Int(value)) == totals(order, :value)
   prove values.sum() == grand_total(order, :value)
   var gross = values.sum()
-  var ledger = Ledger.new(lines.size, adjustments)
+  var ledger = Ledger.new(lines.size, is_kept: names_a_base)
   var applied = Set<Text>(), unused = Map<Text, Amount>()
   for done, adjustment in adjustments {
     invariant holds_lines(order, lines)
@@ -176,6 +179,26 @@ fn units_of(lines: [Line]) -> Map<Text, Units> fails SpreadError {
   }
 
   order
+}
+
+// Refuses a base that leaves out an unknown id, or is on something that isn't an earlier charge.
+fn check_bases(adjustments: [Adjustment]) fails SpreadError {
+  claim if fails problem { has_wrong_base(adjustments, problem) }
+  claim if succeeds { has_sound_bases(adjustments) }
+
+  known = Set.of(adjustments.map(adjustment => adjustment.id))
+  var charges = Set<Text>()
+  for adjustment in adjustments {
+    match adjustment.base {
+      :everything_so_far | :list_value => {}
+      :leaving_out(ids) => for id in ids {
+        if not known.has(id) { fail :unknown_adjustment(adjustment.id, id) }
+      }
+      :on(id) => if not charges.has(id) { fail :no_earlier_charge(adjustment.id, id) }
+    }
+
+    if adjustment.kind is :charge { charges.add(adjustment.id) }
+  }
 }
 
 fn amount_of(order: Map<Text, Units>, ledger: Ledger, adjustment: Adjustment) -> Amount

@@ -157,5 +157,9 @@ test "a refusal names what's wrong" {
     == "'coupon' covers 'pen', which isn't a line"
   expect "{SpreadError.no_weight("freight", "pen")}"
     == "'freight' goes by weight, but line 'pen' has none"
+  expect "{SpreadError.unknown_adjustment("tax", "shiping")}"
+    == "'tax' leaves out 'shiping', which isn't an adjustment"
+  expect "{SpreadError.no_earlier_charge("voucher", "coupon")}"
+    == "'voucher' is on 'coupon', which isn't an earlier charge"
   expect "{SplitError.too_few("mug", 1)}" == "line 'mug' has only 1 unit to split off"
 }

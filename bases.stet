@@ -15,11 +15,8 @@ data Entry { adjustment: Text, charge: Text?, share: Int }
 pub type Ledger { is_kept: Bool, lines: List<List<Entry>> }
 
 // An order that names no base never reads its ledger, so nothing is written there.
-internal fn Ledger.new(line_count: Size, adjustments: [Adjustment]) -> Ledger {
-  Ledger {
-    is_kept: adjustments.any(adjustment => adjustment.base is not :everything_so_far),
-    lines: List.filled(line_count, List<Entry>()),
-  }
+internal fn Ledger.new(line_count: Size, is_kept: Bool) -> Ledger {
+  Ledger { is_kept, lines: List.filled(line_count, List<Entry>()) }
 }
 
 // Notes how much of an adjustment each of the `covered` lines has borne.

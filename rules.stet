@@ -148,6 +148,10 @@ pub spec fn has_id(adjustments: [Adjustment], id: Text) -> Bool {
   any adjustment in adjustments { adjustment.id == id }
 }
 
+pub spec fn has_charge(adjustments: [Adjustment], id: Text) -> Bool {
+  any adjustment in adjustments { adjustment.id == id and adjustment.kind is :charge }
+}
+
 pub spec fn has_line(lines: [Line], id: Text) -> Bool {
   any line in lines { line.id == id }
 }
@@ -192,6 +196,34 @@ pub spec fn has_fault(lines: [Line], adjustments: [Adjustment], problem: SpreadE
       is_wrong_with(adjustment, lines, problem)
     }
     :too_large => may_be_too_large(lines, adjustments)
+    :unknown_adjustment(_, _) | :no_earlier_charge(_, _) => has_wrong_base(adjustments, problem)
+  }
+}
+
+// Each base leaves out only adjustments of the order, or is on a charge that comes before it.
+pub spec fn has_sound_bases(adjustments: [Adjustment]) -> Bool {
+  opaque
+  every at, adjustment in adjustments {
+    match adjustment.base {
+      :everything_so_far | :list_value => true
+      :leaving_out(ids) => every id in ids { has_id(adjustments, id) }
+      :on(id) => has_charge(adjustments[..at], id)
+    }
+  }
+}
+
+pub spec fn has_wrong_base(adjustments: [Adjustment], problem: SpreadError) -> Bool {
+  any at, adjustment in adjustments {
+    match problem {
+      :unknown_adjustment(id, missing) => id == adjustment.id
+        and adjustment.base is :leaving_out(ids)
+        and ids.has(missing)
+        and not has_id(adjustments, missing)
+      :no_earlier_charge(id, charge) => id == adjustment.id
+        and adjustment.base == :on(charge)
+        and not has_charge(adjustments[..at], charge)
+      else => false
+    }
   }
 }
 

@@ -52,6 +52,8 @@ pub type SpreadError =
   | unknown_line(adjustment: Text, line: Text)
   | no_weight(adjustment: Text, line: Text)
   | too_large
+  | unknown_adjustment(adjustment: Text, left_out: Text)
+  | no_earlier_charge(adjustment: Text, charge: Text)
 
 pub SpreadError is Shown {
   fn text(self) -> Text {
@@ -63,6 +65,10 @@ pub SpreadError is Shown {
       :no_weight(adjustment, line) => "'{adjustment}' goes by weight, but line '{line}' has none"
       :too_large =>
         "an amount, or the order's quantity, weight or value with charges, is over 2^63 - 1"
+      :unknown_adjustment(adjustment, left_out) =>
+        "'{adjustment}' leaves out '{left_out}', which isn't an adjustment"
+      :no_earlier_charge(adjustment, charge) =>
+        "'{adjustment}' is on '{charge}', which isn't an earlier charge"
     }
   }
 }

@@ -1,6 +1,6 @@
 // Orders whose adjustments name their bases, as a shop would write them.
 
-import apportion { Adjustment, Amount, Base, Extent, Line, Pick, Portion }
+import apportion { Adjustment, Amount, Base, Extent, Kind, Line, Pick, Portion }
 import json
 
 fn item(id: Str, value: Amount) -> Line { Line { id, quantity: 1, value: :per_unit(value) } }
@@ -220,4 +220,36 @@ test "the limits are on a line as a whole, and not on each unit" {
 
   runs = order.lines["pen"].runs
   expect runs.map(run => (run.share_of("ship"), run.share_of("voucher"))) == [(0, -1), (1, 0)]
+}
+
+fn with_third(kind: Kind, base: Base) -> (Portion, Map<Text, Amount>) {
+  apportion.spread(
+    [item("a", 10_00)],
+    [
+      charge("ship", :fixed(5_00)),
+      reduction("coupon", :fixed(1_00)),
+      Adjustment { id: "x", kind, amount: :fixed(1_00), base },
+      charge("later", :fixed(1_00)),
+    ],
+  )
+}
+
+test "a base can't leave out an id that isn't an adjustment" {
+  kind = each(Kind.all)
+  expect with_third(kind, :leaving_out(["shiping"])) fails :unknown_adjustment("x", "shiping")
+  expect with_third(kind, :leaving_out(["ship", "a"])) fails :unknown_adjustment("x", "a")
+  expect with_third(kind, :leaving_out(["ship", "coupon", "x", "later"])) succeeds
+}
+
+test "a base can only be on an earlier charge" {
+  kind = each(Kind.all)
+  for id in ["shiping", "coupon", "x", "later"] {
+    expect with_third(kind, :on(id)) fails :no_earlier_charge("x", named) and named == id
+  }
+
+  expect with_third(kind, :on("ship")) succeeds
+}
+
+test "a wrong base is refused even if it covers no lines" {
+  expect apportion.spread([], [charge("x", :fixed(0), :on("y"))]) fails :no_earlier_charge("x", "y")
 }
