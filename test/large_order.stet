@@ -1,7 +1,7 @@
 // Spreads and splits an order that's far larger than a real one, to catch work that grows with the
 // number of units or with the square of the number of lines.
 
-import apportion { Adjustment, Basis, Line, Pick }
+import apportion { Adjustment, Base, Basis, Line, Pick }
 
 const line_count = 50_000
 
@@ -32,10 +32,18 @@ fn large_adjustments() -> List<Adjustment> {
   })
 }
 
-fn main() {
-  lines = large_lines()
+// The same, with every kind of base. Some leave out each line's own reduction, in one long list.
+fn with_bases(take adjustments: List<Adjustment>) -> List<Adjustment> {
+  own = adjustments[..line_count].map(adjustment => adjustment.id)
+  for edit adjustment in adjustments[..line_count] { adjustment.base = :leaving_out(["all 1"]) }
+  bases: List<Base> = [:leaving_out(own), :list_value, :on("all 1")]
+  for at, edit adjustment in adjustments[line_count..] { adjustment.base = bases[at % 3] }
+  adjustments
+}
+
+fn spread_and_split(lines: [Line], adjustments: [Adjustment]) {
   start = Clock.monotonic()
-  (order, _) = apportion.spread(lines, large_adjustments())
+  (order, _) = apportion.spread(lines, adjustments)
   Console.print("spread {order.quantity()} units in {Clock.monotonic() - start}")
 
   var rest = copy order, refunded = 0
@@ -45,4 +53,9 @@ fn main() {
 
   if refunded + rest.net() != order.net() { panic("the pieces don't add back to the order") }
   Console.print("split off {lines.size} pieces by {Clock.monotonic() - start}")
+}
+
+fn main() {
+  spread_and_split(large_lines(), large_adjustments())
+  spread_and_split(large_lines(), with_bases(large_adjustments()))
 }

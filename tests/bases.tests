@@ -253,3 +253,15 @@ test "a base can only be on an earlier charge" {
 test "a wrong base is refused even if it covers no lines" {
   expect apportion.spread([], [charge("x", :fixed(0), :on("y"))]) fails :no_earlier_charge("x", "y")
 }
+
+test "a base may reach the largest Int, though the line is worth nothing" {
+  most = Int.max_value()
+  lines = [item("sand", most - 1)]
+  emptied: List<Adjustment> = [charge("ship", :fixed(1)), reduction("gift", :fixed(most))]
+  base = Base.leaving_out(["gift"])
+  (order, unused) = apportion.spread(lines, emptied + [reduction("x", :percent(100), base)])
+  expect order.net() == 0 and unused == Map.of_pairs([("x", most)])
+  expect apportion.spread(lines, emptied + [reduction("x", :percent(101), base)]) fails :too_large
+  expect apportion.spread(lines, emptied + [charge("x", :percent(1), base)]) fails :too_large
+  expect apportion.spread(lines, emptied + [charge("x", :percent(1))]) succeeds
+}

@@ -237,6 +237,43 @@ test "every unit gets the shares that the model gives it" (seed: u64) {
   }
 }
 
+// A base of list value, or on another charge, already leaves the charge out.
+fn also_leaving_out(adjustment: Adjustment, charge: Text) -> Adjustment {
+  match adjustment.base {
+    :everything_so_far => Adjustment { ..adjustment, base: :leaving_out([charge]) }
+    :leaving_out(ids) => Adjustment { ..adjustment, base: :leaving_out(ids + [charge]) }
+    :list_value | :on(_) => adjustment
+  }
+}
+
+test "a charge that all the later adjustments leave out changes no other, and is paid in full" (
+  seed: u64,
+) {
+  var rng = random.new(seed)
+  for _ in 0..30 {
+    (lines, adjustments) = draw_order(edit rng)
+    at = rng.below(adjustments.size + 1)
+    extra = Adjustment {
+      id: "extra",
+      kind: :charge,
+      amount: :fixed(rng.below(200)),
+      basis: Basis.all[rng.below(3)],
+    }
+
+    later = adjustments[at..].map(adjustment => also_leaving_out(adjustment, extra.id))
+    (plain, plain_unused) = apportion.spread(lines, adjustments)
+    (order, unused) = apportion.spread(lines, copy adjustments[..at] + [extra] + later)
+    for Adjustment { id, .. } in adjustments {
+      expect unused.get(id) == plain_unused.get(id)
+      for line, units in order.lines { expect units.share_of(id) == plain.lines[line].share_of(id) }
+    }
+
+    for line, units in order.lines {
+      expect units.net() == plain.lines[line].net() + units.share_of(extra.id)
+    }
+  }
+}
+
 // Counts the units of each kind in each line.
 fn census(pieces: [Portion], adjustments: [Adjustment]) -> Map<(Text, Unit), Int> {
   var counts = Map<(Text, Unit), Int>()
@@ -293,6 +330,7 @@ data Sized { quantity: apportion.Quantity, value: apportion.Value, weight: appor
 test "numbers of any size are spread and split exactly, or refused" (
   sizes: [Sized],
   terms: [(Kind, apportion.Extent, Basis)],
+  seed: u64,
 ) {
   lines = List.filled_by(sizes.size, at => {
     Line {
@@ -303,9 +341,17 @@ test "numbers of any size are spread and split exactly, or refused" (
     }
   })
 
-  adjustments = List.filled_by(terms.size, at => {
-    Adjustment { id: "{at}", kind: terms[at].0, amount: terms[at].1, basis: terms[at].2 }
-  })
+  has_bases = each(false, true)
+  var rng = random.new(seed), adjustments = List<Adjustment>()
+  for at, (kind, amount, basis) in terms {
+    base: Base = if has_bases {
+      draw_base(edit rng, adjustments, terms.size)
+    } else {
+      :everything_so_far
+    }
+
+    adjustments.push(Adjustment { id: "adjustment {at}", kind, amount, basis, base })
+  }
 
   (order, _) = apportion.spread(lines, adjustments) catch e {
     expect e is :too_large | :value_without_units(_)
