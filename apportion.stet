@@ -6,10 +6,12 @@ pub module
 part rules, proofs/apportion
 
 import ./amounts
-import ./bases { Footing, Ledger }
+import ./bases {
+  Footing, Ledger, are_footings, bases_in, gross_of, histories_of, history_of, limits_in,
+}
 import ./division { Allotment, Stake, is_fair, is_proportional }
 import ./portion { grand_total }
-import ./terms
+import ./terms { are_rising_positions }
 import ./units
 
 pub type Amount = amounts.Amount
@@ -33,6 +35,8 @@ pub type Run = units.Run
 pub type RunLength = units.RunLength
 pub type Share = units.Share
 pub type Figure = units.Figure
+pub type History = bases.History
+pub type Step = bases.Step
 
 const hundred_percent: Percent = 100
 
@@ -106,23 +110,30 @@ pub fn spread(lines: [Line], adjustments: [Adjustment]) -> (Portion, Map<Text, A
   prove values.sum() == grand_total(order, :value)
   var gross = values.sum()
   var ledger = Ledger.new(lines.size, is_kept: names_a_base)
+  proof bases.blank_ledger_matches(ledger, order)
+  proof gross_starts_at_value(order)
   var applied = Set<Text>(), unused = Map<Text, Amount>()
   for done, adjustment in adjustments {
     invariant holds_lines(order, lines)
     invariant is_spread(order, unused, lines, adjustments[..done])
     invariant every id: Text { applied.has(id) == has_id(adjustments[..done], id) }
     invariant makes_sense(lines, adjustments[..done])
-    invariant grand_total(order, :net) <= gross <= most_worth(lines, adjustments[..done])
+    invariant ledger.is_kept == names_a_base and ledger.earlier == adjustments[..done]
+    invariant ledger.matches(order)
+    invariant gross_of(histories_of(order, adjustments[..done]))
+      <= gross
+      <= most_worth(lines, adjustments[..done])
 
     proof amount_is_at_most(order, lines, adjustments, done)
     if not applied.add(adjustment.id) { fail :duplicate_adjustment(adjustment.id) }
+    proof sound_base_comes_after(adjustments, done)
     amount = amount_of(order, ledger, adjustment)
     if adjustment.kind is :charge { gross = plus(gross, amount) }
     spec before = order
     spec unused_before = unused
     left = apply(edit order, edit ledger, lines, adjustment, amount)
     if left > 0 { unused[adjustment.id] = left }
-    proof net_grows_by_charges(before, order, lines, adjustment, left)
+    proof gross_grows_by_charges(before, order, lines, adjustments[..done], adjustment, left)
     proof sense_goes_on(lines, adjustments[..done], adjustment)
     proof spreading_goes_on(
       before,
@@ -188,7 +199,10 @@ fn check_bases(adjustments: [Adjustment]) fails SpreadError {
 
   known = Set.of(adjustments.map(adjustment => adjustment.id))
   var charges = Set<Text>()
-  for adjustment in adjustments {
+  for done, adjustment in adjustments {
+    invariant every id: Text { charges.has(id) == has_charge(adjustments[..done], id) }
+    invariant every at in 0..done { has_sound_base(adjustments, at) }
+
     match adjustment.base {
       :everything_so_far | :list_value => {}
       :leaving_out(ids) => for id in ids {
@@ -203,8 +217,11 @@ fn check_bases(adjustments: [Adjustment]) fails SpreadError {
 
 fn amount_of(order: Map<Text, Units>, ledger: Ledger, adjustment: Adjustment) -> Amount
     fails SpreadError {
-  proved require grand_total(order, :net) <= Int.max_value()
-  spec due = amount_due(adjustment, order.keys(), totals(order, :net))
+  spec histories = histories_of(order, ledger.earlier)
+  proved require ledger.matches(order), ledger.is_kept or adjustment.base is :everything_so_far
+  proved require gross_of(histories) <= Int.max_value()
+  spec line_bases = bases_in(histories, adjustment.base)
+  spec due = amount_due(adjustment, order.keys(), line_bases)
   claim if succeeds { result == due }
   claim if fails problem {
     names_unknown_line(problem, adjustment, order)
@@ -214,12 +231,12 @@ fn amount_of(order: Map<Text, Units>, ledger: Ledger, adjustment: Adjustment) ->
   match adjustment.amount {
     :fixed(amount) => amount
     :percent(rate) => {
-      proof scope_is_worth_no_more(order, adjustment.scope)
+      proof scope_is_worth_no_more(order, ledger.earlier, adjustment)
       covered = positions_in_scope(order, adjustment)
-      worths = ledger.footings(order, adjustment.base, covered).map(footing => footing.base)
-      prove worths.map(worth => Int(worth)) == covered.map(at => totals(order, :net).get(at) else 0)
-      prove worths.sum() == sum_at(totals(order, :net), covered)
-      base = worths.sum()
+      parts = ledger.footings(order, adjustment.base, covered).map(footing => footing.base)
+      prove parts.map(part => Int(part)) == covered.map(at => line_bases.get(at) else 0)
+      prove parts.sum() == sum_at(line_bases, covered)
+      base = parts.sum()
       prove due == percent_of(base, rate)
       base.mul_div(rate.units, hundred_percent.units, :half_up) else fail :too_large
     }
@@ -235,31 +252,48 @@ fn apply(
   amount: Amount,
 ) -> Amount fails SpreadError {
   proved require holds_lines(order, lines), has_small_counts(lines)
-  proved require grand_total(order, :net) + (if adjustment.kind is :charge { amount } else { 0 })
+  proved require ledger.matches(order), ledger.is_kept or adjustment.base is :everything_so_far
+  proved require bases.comes_after(ledger.earlier, adjustment)
+  proved require gross_of(histories_of(order, ledger.earlier))
+      + (if adjustment.kind is :charge { amount } else { 0 })
     <= Int.max_value()
   proved require every _, held in order { held.total(:share(adjustment.id)) == 0 }
-  proved require amount == amount_due(adjustment, order.keys(), totals(order, :net))
+  proved require amount == amount_due(
+    adjustment,
+    order.keys(),
+    bases_in(histories_of(order, ledger.earlier), adjustment.base),
+  )
+  spec earlier = old ledger.earlier
   claim if fails problem { is_wrong_with(adjustment, lines, problem) }
   claim if succeeds { suits(adjustment, lines) }
   claim if succeeds { is_adjusted(order, old order, adjustment.id) }
   claim if succeeds {
-    is_right(adjustment, lines, outcome_of_step(old order, order, adjustment.id, result))
+    is_right(adjustment, lines, outcome_of_step(old order, order, earlier, adjustment.id, result))
+  }
+
+  claim if succeeds {
+    ledger.matches(order)
+      and ledger.is_kept == old ledger.is_kept
+      and ledger.earlier == earlier + [adjustment]
   }
 
   covered = positions_in_scope(order, adjustment)
   footings = ledger.footings(order, adjustment.base, covered)
   stakes = stakes_of(lines, adjustment, amount, covered, footings)
-  proof stakes_are_small(order, lines, adjustment, amount, covered, footings, stakes)
+  proof bases.lines_are_within_gross(ledger, order, adjustment.base)
+  proof stakes_are_small(order, lines, earlier, adjustment, amount, covered, footings, stakes)
   shares = division.divide(amount, stakes)
   proof lines_can_take_their_shares(
-    order, lines, adjustment, amount, covered, footings, stakes, shares,
+    order, lines, earlier, adjustment, amount, covered, footings, stakes, shares,
   )
   deal(edit order, adjustment, covered, shares)
   ledger.record(adjustment, covered, shares)
+  proof bases.ledger_goes_on(old ledger, old order, ledger, order, adjustment, covered, shares)
   proof dealing_accounts_for_it(
     old order,
     order,
     lines,
+    earlier,
     adjustment,
     amount,
     covered,
@@ -271,6 +305,7 @@ fn apply(
     old order,
     order,
     lines,
+    earlier,
     adjustment,
     amount,
     covered,
@@ -365,10 +400,14 @@ fn stakes_of(
 
   claim never panics
 
-  List.filled_by(
-    covered.size,
-    index => stake_of(lines[covered[index]], footings[index], adjustment, amount),
-  )
+  var stakes = List<Stake>()
+  for index, at in covered {
+    invariant are_stakes(stakes, lines, adjustment, amount, covered[..index], footings[..index])
+
+    stakes.push(stake_of(lines[at], footings[index], adjustment, amount))
+  }
+
+  stakes
 }
 
 fn stake_of(line: Line, footing: Footing, adjustment: Adjustment, amount: Amount) -> Stake

@@ -12,8 +12,9 @@ pub spec fn holds_lines(order: Map<Text, Units>, lines: [Line]) -> Bool {
 
 // What came of one adjustment.
 pub spec data Outcome {
-  worths: List<Int>,  // what each line was worth just before it
-  shares: List<Int>,  // what it adds to each line
+  worths: List<Int>,         // what each line was worth just before it
+  histories: List<History>,  // how each line came to be worth that
+  shares: List<Int>,         // what it adds to each line
   unused: Int,
 }
 
@@ -26,6 +27,7 @@ pub spec fn outcome_of(
 ) -> Outcome {
   Outcome {
     worths: order.values().map(held => worth_after(held, earlier)),
+    histories: histories_of(order, earlier),
     shares: totals(order, :share(id)),
     unused: unused.get(id) else 0,
   }
@@ -39,11 +41,11 @@ pub spec fn totals(order: Map<Text, Units>, figure: Figure) -> [Int] {
   order.values().map(held => held.total(figure))
 }
 
-// What an adjustment comes to, on lines that have these ids and worths.
-pub spec fn amount_due(adjustment: Adjustment, ids: [Text], worths: [Int]) -> Int {
+// What an adjustment comes to, on lines that have these ids and bases.
+pub spec fn amount_due(adjustment: Adjustment, ids: [Text], line_bases: [Int]) -> Int {
   match adjustment.amount {
     :fixed(amount) => amount
-    :percent(rate) => percent_of(sum_at(worths, adjustment.scope.positions(ids)), rate)
+    :percent(rate) => percent_of(sum_at(line_bases, adjustment.scope.positions(ids)), rate)
   }
 }
 
@@ -62,30 +64,30 @@ pub spec fn borne(kind: Kind, share: Int) -> Int {
 }
 
 // The shares and the unused part add up to the amount. Only lines in scope have a share, and none
-// goes the wrong way. If a part is unused, each of them is down to zero, or has no units to charge.
+// goes the wrong way or is over its limit. If a part is unused, each of them is at its limit, or
+// has no units to charge.
 pub spec fn is_accounted_for(adjustment: Adjustment, lines: [Line], outcome: Outcome) -> Bool {
   opaque
-  amount = amount_due(adjustment, lines.map(line => line.id), outcome.worths)
+  amount =
+    amount_due(adjustment, lines.map(line => line.id), bases_in(outcome.histories, adjustment.base))
   outcome.shares.size == lines.size
     and outcome.worths.size == lines.size
+    and outcome.histories.size == lines.size
     and borne(adjustment.kind, outcome.shares.sum()) + outcome.unused == amount
     and every at, line in lines {
       share = outcome.shares[at]
-      is_full = if adjustment.kind is :charge {
-        line.quantity == 0
-      } else {
-        outcome.worths[at] + share == 0
-      }
+      limit = outcome.histories[at].limit(adjustment.base)
+      is_full = if adjustment.kind is :charge { line.quantity == 0 } else { -share == limit }
 
       if adjustment.scope.covers(line.id) {
-        borne(adjustment.kind, share) >= 0 and (outcome.unused == 0 or is_full)
+        borne(adjustment.kind, share) >= 0 and -share <= limit and (outcome.unused == 0 or is_full)
       } else {
         share == 0
       }
     }
 }
 
-// The stake and the share of each line in scope. A reduction has room for what the line was worth,
+// The stake and the share of each line in scope. A reduction has room up to the line's limit,
 // and any line that has units has room for the whole of a charge.
 internal spec fn allotments(
   adjustment: Adjustment,
@@ -93,15 +95,15 @@ internal spec fn allotments(
   outcome: Outcome,
 ) -> [Allotment] {
   ids = lines.map(line => line.id)
-  amount = amount_due(adjustment, ids, outcome.worths)
+  line_bases = bases_in(outcome.histories, adjustment.base)
+  amount = amount_due(adjustment, ids, line_bases)
   adjustment.scope.positions(ids).map(at => {
     line = lines[at]
-    worth = outcome.worths.get(at) else 0
     Allotment {
-      measure: measure_of(adjustment.basis, line, worth),
+      measure: measure_of(adjustment.basis, line, line_bases.get(at) else 0),
       quantity: line.quantity,
       room: if adjustment.kind is :reduction {
-        worth
+        limits_in(outcome.histories, adjustment.base).get(at) else 0
       } else if line.quantity > 0 {
         amount
       } else {
@@ -112,9 +114,9 @@ internal spec fn allotments(
   })
 }
 
-pub spec fn measure_of(basis: Basis, line: Line, worth: Int) -> Int {
+pub spec fn measure_of(basis: Basis, line: Line, base: Int) -> Int {
   match basis {
-    :value => worth
+    :value => base
     :count => line.quantity
     :weight => line.whole_weight()
   }
@@ -149,7 +151,7 @@ pub spec fn has_id(adjustments: [Adjustment], id: Text) -> Bool {
 }
 
 pub spec fn has_charge(adjustments: [Adjustment], id: Text) -> Bool {
-  any adjustment in adjustments { adjustment.id == id and adjustment.kind is :charge }
+  any adjustment in adjustments { adjustment.is_charge(id) }
 }
 
 pub spec fn has_line(lines: [Line], id: Text) -> Bool {
@@ -203,12 +205,15 @@ pub spec fn has_fault(lines: [Line], adjustments: [Adjustment], problem: SpreadE
 // Each base leaves out only adjustments of the order, or is on a charge that comes before it.
 pub spec fn has_sound_bases(adjustments: [Adjustment]) -> Bool {
   opaque
-  every at, adjustment in adjustments {
-    match adjustment.base {
-      :everything_so_far | :list_value => true
-      :leaving_out(ids) => every id in ids { has_id(adjustments, id) }
-      :on(id) => has_charge(adjustments[..at], id)
-    }
+  every at in 0..adjustments.size { has_sound_base(adjustments, at) }
+}
+
+pub spec fn has_sound_base(adjustments: [Adjustment], at: Int) -> Bool {
+  adjustment = adjustments.get(at) else return false
+  match adjustment.base {
+    :everything_so_far | :list_value => true
+    :leaving_out(ids) => every id in ids { has_id(adjustments, id) }
+    :on(id) => has_charge(adjustments[..at], id)
   }
 }
 

@@ -84,6 +84,26 @@ pub spec fn Line.whole_value(self) -> Int {
 
 pub spec fn Line.whole_weight(self) -> Int { @quantity * (@unit_weight else 0) }
 
+pub spec fn Base.leaves_out(self, charge: Text) -> Bool {
+  match self {
+    :everything_so_far => false
+    :leaving_out(ids) => ids.has(charge)
+    :list_value => true
+    :on(other) => other != charge
+  }
+}
+
+pub spec fn Adjustment.is_charge(self, id: Text) -> Bool { @kind is :charge and @id == id }
+
+pub spec fn Adjustment.reduces(self, charge: Text) -> Bool {
+  @kind is :reduction and @base is :on(id) and id == charge
+}
+
+// It has one of these ids, or it's a reduction on a charge that has.
+pub spec fn Adjustment.is_left_out_with(self, ids: [Text]) -> Bool {
+  ids.has(@id) or (@kind is :reduction and @base is :on(charge) and ids.has(charge))
+}
+
 pub spec fn Scope.covers(self, line: Text) -> Bool {
   match self {
     :every_line => true
@@ -94,4 +114,10 @@ pub spec fn Scope.covers(self, line: Text) -> Bool {
 // The positions of the lines that it covers, among lines that have these ids.
 pub spec fn Scope.positions(self, ids: [Text]) -> [Int] {
   range_list(0, ids.size).filter(at => @covers(ids[at]))
+}
+
+pub spec fn are_rising_positions(positions: [Int], size: Int) -> Bool {
+  every i, at in positions {
+    0 <= at < size and every j in 0..i { positions[j] < at }
+  }
 }

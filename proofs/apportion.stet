@@ -39,10 +39,16 @@ spec fn is_adjusted(order: Map<Text, Units>, before: Map<Text, Units>, id: Text)
 spec fn outcome_of_step(
   before: Map<Text, Units>,
   order: Map<Text, Units>,
+  earlier: [Adjustment],
   id: Text,
   unused: Int,
 ) -> Outcome {
-  Outcome { worths: totals(before, :net), shares: totals(order, :share(id)), unused }
+  Outcome {
+    worths: totals(before, :net),
+    histories: histories_of(before, earlier),
+    shares: totals(order, :share(id)),
+    unused,
+  }
 }
 
 proof fn spreading_goes_on(
@@ -57,7 +63,7 @@ proof fn spreading_goes_on(
 ) {
   require is_spread(before, unused_before, lines, done), not has_id(done, next.id)
   require is_adjusted(order, before, next.id), left >= 0
-  require is_right(next, lines, outcome_of_step(before, order, next.id, left))
+  require is_right(next, lines, outcome_of_step(before, order, done, next.id, left))
   require every id: Text { id == next.id or unused.get(id) == unused_before.get(id) }
   require (unused.get(next.id) else 0) == left, unused.has(next.id) == (left > 0)
   claim is_spread(order, unused, lines, done + [next])
@@ -73,6 +79,7 @@ proof fn spreading_goes_on(
     worths_stay(before, order, done[..at], next.id)
   }
 
+  worths_stay(before, order, done, next.id)
   prove before.values().map(held => worth_after(held, done)) == totals(before, :net)
 }
 
@@ -186,6 +193,13 @@ proof fn worths_stay(
   require is_adjusted(order, before, id), not has_id(earlier, id)
   claim order.values().map(held => worth_after(held, earlier))
     == before.values().map(held => worth_after(held, earlier))
+  claim histories_of(order, earlier) == histories_of(before, earlier)
+
+  prove every at in 0..order.size {
+    history_of(order.value_at(at), earlier) == history_of(before.value_at(at), earlier)
+  } by {
+    bases.history_stays(before.value_at(at), order.value_at(at), earlier, id)
+  }
 
   prove every at in 0..order.size {
     worth_after(order.value_at(at), earlier) == worth_after(before.value_at(at), earlier)
@@ -197,12 +211,6 @@ proof fn worths_stay(
 proof fn worth_stays(was: Units, held: Units, earlier: [Adjustment], id: Text) {
   require held.is_adjusted(was, id), not has_id(earlier, id)
   claim worth_after(held, earlier) == worth_after(was, earlier)
-}
-
-spec fn are_rising_positions(positions: [Int], size: Int) -> Bool {
-  every i, at in positions {
-    0 <= at < size and every j in 0..i { positions[j] < at }
-  }
 }
 
 proof fn rising_positions_are_the_scopes(positions: [Int], scope: Scope, ids: [Text]) {
@@ -271,6 +279,7 @@ proof fn dealing_accounts_for_it(
   before: Map<Text, Units>,
   order: Map<Text, Units>,
   lines: [Line],
+  earlier: [Adjustment],
   adjustment: Adjustment,
   amount: Int,
   covered: [Int],
@@ -280,20 +289,25 @@ proof fn dealing_accounts_for_it(
 ) {
   require holds_lines(before, lines), is_dealt_to(order, before, adjustment, covered, shares)
   require every _, held in before { held.total(:share(adjustment.id)) == 0 }
-  require amount == amount_due(adjustment, before.keys(), totals(before, :net))
+  require amount == amount_due(
+    adjustment,
+    before.keys(),
+    bases_in(histories_of(before, earlier), adjustment.base),
+  )
   require every at in 0..before.size {
     covered.has(at) == adjustment.scope.covers(before.key_at(at))
   }
 
   require are_stakes(stakes, lines, adjustment, amount, covered, footings),
     stakes.size == shares.size
+  require are_footings(footings, histories_of(before, earlier), adjustment.base, covered)
   require shares.sum() == min(amount, stakes.sum(stake => stake.room))
   require every index, stake in stakes { 0 <= shares[index] <= stake.room }
 
   claim is_accounted_for(
     adjustment,
     lines,
-    outcome_of_step(before, order, adjustment.id, amount - shares.sum()),
+    outcome_of_step(before, order, earlier, adjustment.id, amount - shares.sum()),
   )
 
   prove lines.map(line => line.id) == before.keys()
@@ -310,6 +324,7 @@ proof fn dealing_is_fair(
   before: Map<Text, Units>,
   order: Map<Text, Units>,
   lines: [Line],
+  earlier: [Adjustment],
   adjustment: Adjustment,
   amount: Int,
   covered: [Int],
@@ -318,12 +333,17 @@ proof fn dealing_is_fair(
   shares: [Int],
 ) {
   require holds_lines(before, lines), is_dealt_to(order, before, adjustment, covered, shares)
-  require amount == amount_due(adjustment, before.keys(), totals(before, :net))
+  require amount == amount_due(
+    adjustment,
+    before.keys(),
+    bases_in(histories_of(before, earlier), adjustment.base),
+  )
   require covered == adjustment.scope.positions(before.keys())
   require are_stakes(stakes, lines, adjustment, amount, covered, footings)
+  require are_footings(footings, histories_of(before, earlier), adjustment.base, covered)
   require is_fair(division.allotments_of(stakes, shares))
 
-  spec outcome = outcome_of_step(before, order, adjustment.id, amount - shares.sum())
+  spec outcome = outcome_of_step(before, order, earlier, adjustment.id, amount - shares.sum())
   claim is_fair(allotments(adjustment, lines, outcome))
   claim is_proportional(allotments(adjustment, lines, outcome))
 
@@ -359,38 +379,62 @@ proof fn amount_is_at_most(
 
   spec worth = most_worth(lines, adjustments[..at])
 
-  require grand_total(order, :net) <= worth
+  spec histories = histories_of(order, adjustments[..at])
 
-  claim amount_due(adjustments[at], order.keys(), totals(order, :net))
+  require gross_of(histories) <= worth
+
+  claim amount_due(adjustments[at], order.keys(), bases_in(histories, adjustments[at].base))
     <= most_due(adjustments[at], worth)
   claim most_worth(lines, adjustments[..at + 1])
     == worth + if adjustments[at].kind is :charge { most_due(adjustments[at], worth) } else { 0 }
   claim most_worth(lines, adjustments[..at + 1]) <= most_worth(lines, adjustments)
 
-  scope_is_worth_no_more(order, adjustments[at].scope)
+  scope_is_worth_no_more(order, adjustments[..at], adjustments[at])
 }
 
-proof fn scope_is_worth_no_more(order: Map<Text, Units>, scope: Scope) {
-  spec worths = totals(order, :net)
-  claim 0 <= sum_at(worths, scope.positions(order.keys())) <= grand_total(order, :net)
+proof fn scope_is_worth_no_more(order: Map<Text, Units>, earlier: [Adjustment], next: Adjustment) {
+  spec histories = histories_of(order, earlier)
+  spec line_bases = bases_in(histories, next.base)
+  claim 0 <= sum_at(line_bases, next.scope.positions(order.keys())) <= gross_of(histories)
 
-  scope_has_no_more(scope, order.keys(), worths)
+  bases.bases_are_within_gross(order, earlier, next.base)
+  scope_has_no_more(next.scope, order.keys(), line_bases)
 }
 
-proof fn net_grows_by_charges(
+proof fn sound_base_comes_after(adjustments: [Adjustment], at: Int) {
+  require 0 <= at < adjustments.size, has_sound_bases(adjustments)
+  require not has_id(adjustments[..at], adjustments[at].id)
+  claim bases.comes_after(adjustments[..at], adjustments[at])
+
+  prove has_sound_base(adjustments, at)
+}
+
+proof fn gross_starts_at_value(order: Map<Text, Units>) {
+  claim gross_of(histories_of(order, [])) == grand_total(order, :value)
+}
+
+proof fn gross_grows_by_charges(
   before: Map<Text, Units>,
   order: Map<Text, Units>,
   lines: [Line],
+  earlier: [Adjustment],
   adjustment: Adjustment,
   left: Int,
 ) {
   require holds_lines(before, lines), is_adjusted(order, before, adjustment.id), left >= 0
-  require every _, held in before { held.total(:share(adjustment.id)) == 0 }
-  require is_accounted_for(adjustment, lines, outcome_of_step(before, order, adjustment.id, left))
-  claim grand_total(order, :net)
-    <= grand_total(before, :net)
+  require not has_id(earlier, adjustment.id)
+  require is_accounted_for(
+    adjustment,
+    lines,
+    outcome_of_step(before, order, earlier, adjustment.id, left),
+  )
+
+  spec was = histories_of(before, earlier)
+  spec histories = histories_of(order, earlier + [adjustment])
+  claim gross_of(histories)
+    <= gross_of(was)
       + if adjustment.kind is :charge {
-        amount_due(adjustment, before.keys(), totals(before, :net))
+        amount_due(adjustment, before.keys(), bases_in(was, adjustment.base))
       } else {
         0
       }
@@ -398,24 +442,31 @@ proof fn net_grows_by_charges(
   shares = totals(order, :share(adjustment.id))
   prove lines.map(line => line.id) == before.keys()
   prove every at in 0..order.size {
-    totals(order, :net)[at] == totals(before, :net)[at] + shares[at]
+    histories[at].gross()
+      == was[at].gross() + if adjustment.kind is :charge { shares[at] } else { 0 }
+  } by {
+    bases.history_grows(before.value_at(at), order.value_at(at), earlier, adjustment)
   }
 }
 
 proof fn stakes_are_small(
   order: Map<Text, Units>,
   lines: [Line],
+  earlier: [Adjustment],
   adjustment: Adjustment,
   amount: Int,
   covered: [Int],
   footings: [Footing],
   stakes: [Stake],
 ) {
-  require holds_lines(order, lines),
-    has_small_counts(lines),
-    grand_total(order, :net) <= Int.max_value()
+  spec histories = histories_of(order, earlier)
+
+  require holds_lines(order, lines), has_small_counts(lines), gross_of(histories) <= Int.max_value()
+  require are_footings(footings, histories, adjustment.base, covered)
+  require bases.are_within_gross(order, earlier, adjustment.base)
   require covered == adjustment.scope.positions(order.keys())
   require are_stakes(stakes, lines, adjustment, amount, covered, footings)
+
   claim every stake in stakes { stake.quantity > 0 or stake.room == 0 }
 
   claim stakes.sum(stake => stake.measure) <= Int.max_value()
@@ -423,11 +474,13 @@ proof fn stakes_are_small(
 
   quantities = lines.map(line => Int(line.quantity))
   measures = match adjustment.basis {
-    :value => totals(order, :net)
+    :value => bases_in(histories, adjustment.base)
     :count => quantities
     :weight => lines.map(line => line.whole_weight())
   }
 
+  bases.bases_are_within_gross(order, earlier, adjustment.base)
+  prove measures.sum() <= Int.max_value()
   scope_has_no_more(adjustment.scope, order.keys(), quantities)
   scope_has_no_more(adjustment.scope, order.keys(), measures)
   prove stakes.map(stake => Int(stake.quantity)) == covered.map(at => quantities.get(at) else 0)
@@ -442,6 +495,7 @@ proof fn scope_has_no_more(scope: Scope, ids: [Text], amounts: [Int]) {
 proof fn lines_can_take_their_shares(
   order: Map<Text, Units>,
   lines: [Line],
+  earlier: [Adjustment],
   adjustment: Adjustment,
   amount: Int,
   covered: [Int],
@@ -453,29 +507,13 @@ proof fn lines_can_take_their_shares(
     shares.size == stakes.size
   require every index, stake in stakes { 0 <= shares[index] <= stake.room }
   require every _, held in order { held.total(:share(adjustment.id)) == 0 }
+  require holds_lines(order, lines), bases.are_within_gross(order, earlier, adjustment.base)
+  require are_footings(footings, histories_of(order, earlier), adjustment.base, covered)
   require amount >= 0,
-    adjustment.kind is :reduction or grand_total(order, :net) + amount <= Int.max_value()
+    adjustment.kind is :reduction
+      or gross_of(histories_of(order, earlier)) + amount <= Int.max_value()
   claim shares.size == covered.size and every index, at in covered {
     0 <= at < order.size
       and order.value_at(at).can_take(adjustment.id, adjustment.kind.sign * shares[index])
   }
-
-  prove every at in 0..order.size {
-    order.value_at(at).total(:net) <= grand_total(order, :net)
-  } by {
-    line_is_worth_no_more(order, at)
-  }
-}
-
-proof fn line_is_worth_no_more(order: Map<Text, Units>, at: Int) {
-  require 0 <= at < order.size
-  claim order.value_at(at).total(:net) <= grand_total(order, :net)
-
-  // An importer's proof needs this step, though the package's own doesn't.
-  prove every held in order.values() { held.total(:net) >= 0 } by {
-    units.net_is_not_negative(held)
-  }
-
-  // So the order is worth this line, and no less than zero for the others.
-  sum_without(order.values(), at, held => held.total(:net))
 }
