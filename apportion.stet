@@ -11,7 +11,7 @@ import ./bases {
 }
 import ./division { Allotment, Stake, is_fair, is_proportional }
 import ./portion { grand_total }
-import ./terms { are_rising_positions }
+import ./terms { are_rising_positions, is_spared }
 import ./units
 
 pub type Amount = amounts.Amount
@@ -72,6 +72,21 @@ pub fn spread(lines: [Line], adjustments: [Adjustment]) -> (Portion, Map<Text, A
       is_fair(allotments(adjustment, lines, outcome))
         and is_proportional(allotments(adjustment, lines, outcome))
     }
+  }
+
+  // No reduction takes more from a line than its base, or uses up a charge that it leaves out.
+  claim if succeeds {
+    every at, adjustment in adjustments {
+      keeps_to_its_base(
+        adjustment,
+        outcome_of(result.0.lines, result.1, adjustments[..at], adjustment.id),
+      )
+    }
+  }
+
+  // So in the end, each line pays in full any charge that all the later reductions leave out.
+  claim if succeeds {
+    every _, held in result.0.lines { pays_spared_charges(held, adjustments) }
   }
 
   // Each unit is less than a cent from an equal part of its line, in value, net and every share.
@@ -148,6 +163,7 @@ pub fn spread(lines: [Line], adjustments: [Adjustment]) -> (Portion, Map<Text, A
   }
 
   proof units_follow_their_lines(order, unused, lines, adjustments)
+  proof charges_are_spared(order, unused, ledger, lines, adjustments)
   (Portion.new(order), unused)
 }
 

@@ -3,7 +3,7 @@
 part proofs/bases
 
 import ./amounts { Amount }
-import ./terms { Adjustment, Base, are_rising_positions }
+import ./terms { Adjustment, Base, are_rising_positions, is_spared }
 import ./units { Units }
 
 // A line's base, and the `limit` on what a reduction with that base may take from it.

@@ -122,6 +122,25 @@ pub spec fn measure_of(basis: Basis, line: Line, base: Int) -> Int {
   }
 }
 
+// If it takes anything from a line, that's no more than its base, and the line is still worth
+// what's left of the charges that it leaves out.
+pub spec fn keeps_to_its_base(adjustment: Adjustment, outcome: Outcome) -> Bool {
+  opaque
+  outcome.shares.size == outcome.histories.size and every at, history in outcome.histories {
+    taken = -outcome.shares[at]
+    taken <= 0
+      or (taken <= history.base(adjustment.base)
+        and history.worth() - taken >= history.floor(adjustment.base))
+  }
+}
+
+pub spec fn pays_spared_charges(held: Units, adjustments: [Adjustment]) -> Bool {
+  opaque
+  every at, charge in adjustments {
+    if is_spared(adjustments, at) { held.total(:net) >= held.total(:share(charge.id)) }
+  }
+}
+
 pub spec fn harms_no_unit(adjustment: Adjustment, order: Map<Text, Units>) -> Bool {
   opaque
   every line, held in order {

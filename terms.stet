@@ -104,6 +104,14 @@ pub spec fn Adjustment.is_left_out_with(self, ids: [Text]) -> Bool {
   ids.has(@id) or (@kind is :reduction and @base is :on(charge) and ids.has(charge))
 }
 
+// Whether the adjustment at this position is a charge that every later reduction leaves out.
+pub spec fn is_spared(adjustments: [Adjustment], at: Int) -> Bool {
+  charge = adjustments.get(at) else return false
+  charge.kind is :charge and every later in at + 1..adjustments.size {
+    adjustments[later].kind is :charge or adjustments[later].base.leaves_out(charge.id)
+  }
+}
+
 pub spec fn Scope.covers(self, line: Text) -> Bool {
   match self {
     :every_line => true

@@ -161,6 +161,41 @@ proof fn units_follow_their_lines(
   }
 }
 
+proof fn charges_are_spared(
+  order: Map<Text, Units>,
+  unused: Map<Text, Amount>,
+  ledger: Ledger,
+  lines: [Line],
+  adjustments: [Adjustment],
+) {
+  require is_spread(order, unused, lines, adjustments)
+  require ledger.matches(order), ledger.earlier == adjustments
+  claim every at, adjustment in adjustments {
+    keeps_to_its_base(adjustment, outcome_of(order, unused, adjustments[..at], adjustment.id))
+  }
+
+  claim every _, held in order { pays_spared_charges(held, adjustments) }
+
+  prove every at, adjustment in adjustments {
+    keeps_to_its_base(adjustment, outcome_of(order, unused, adjustments[..at], adjustment.id))
+  } by {
+    accounting_keeps_to_the_base(
+      adjustment,
+      lines,
+      outcome_of(order, unused, adjustments[..at], adjustment.id),
+    )
+  }
+
+  prove every at in 0..order.size { pays_spared_charges(order.value_at(at), adjustments) } by {
+    bases.spared_charges_are_paid(ledger, order, at)
+  }
+}
+
+proof fn accounting_keeps_to_the_base(adjustment: Adjustment, lines: [Line], outcome: Outcome) {
+  require is_accounted_for(adjustment, lines, outcome)
+  claim keeps_to_its_base(adjustment, outcome)
+}
+
 proof fn accounting_harms_no_unit(
   order: Map<Text, Units>,
   lines: [Line],

@@ -103,7 +103,18 @@ spec fn is_line_kept(entries: [Entry], held: Units, earlier: [Adjustment], is_ke
   history = history_of(held, earlier)
   history.worth() == held.total(:net)
     and is_sound(history.steps)
+    and has_spared_charges(history, earlier)
     and (not is_kept or agrees(entries, history.steps))
+}
+
+// All of each spared charge is left, and the line is worth at least that.
+spec fn has_spared_charges(history: History, earlier: [Adjustment]) -> Bool {
+  opaque
+  every at, step in history.steps {
+    if is_spared(earlier, at) {
+      left_of(history.steps, step.adjustment.id) == step.share and step.share <= history.worth()
+    }
+  }
 }
 
 spec fn is_noted(entries: [Entry], before: [Entry], adjustment: Adjustment, share: Int) -> Bool {
@@ -439,7 +450,59 @@ proof fn line_stays_kept(
   prove (steps + [step])[..steps.size] == steps
   prove is_sound(steps + [step])
   prove held.total(:net) == was.total(:net) + step.share
+  units.net_is_not_negative(was)
+  sparing_goes_on(history_of(was, earlier), history_of(held, earlier + [next]), earlier, step)
   if is_kept { agreeing_goes_on(before, steps, entries, step) }
+}
+
+proof fn sparing_goes_on(was: History, history: History, earlier: [Adjustment], next: Step) {
+  require has_spared_charges(was, earlier), is_sound(was.steps), was.worth() >= 0
+  require was.steps.size == earlier.size,
+    every at, step in was.steps { step.adjustment == earlier[at] }
+  require can_follow(was.steps, next.adjustment), is_within_limit(was, next.adjustment, next.share)
+  require history.value == was.value, history.steps == was.steps + [next]
+  claim has_spared_charges(history, earlier + [next.adjustment])
+
+  nothing_is_left_of_a_new_charge(was.steps, next.adjustment.id)
+  prove history.worth() == was.worth() + next.share
+  prove every at, step in was.steps {
+    if is_spared(earlier + [next.adjustment], at) {
+      left_of(history.steps, step.adjustment.id) == step.share and step.share <= history.worth()
+    }
+  } by {
+    prove if is_spared(earlier + [next.adjustment], at) { is_spared(earlier, at) }
+    floor_covers_each_charge(was, next.adjustment.base, at)
+  }
+}
+
+proof fn floor_covers_each_charge(history: History, base: Base, at: Int) {
+  require is_sound(history.steps), 0 <= at < history.steps.size
+  claim if history.steps[at].is_left_out_charge(base) {
+    left_of(history.steps, history.steps[at].adjustment.id) <= history.floor(base)
+  }
+
+  steps = history.steps
+  charges_are_not_overdrawn(steps)
+  sum_without(steps, at, step => if step.is_left_out_charge(base) {
+    left_of(steps, step.adjustment.id)
+  } else {
+    0
+  })
+}
+
+pub proof fn spared_charges_are_paid(ledger: Ledger, order: Map<Text, Units>, line: Int) {
+  require ledger.matches(order), 0 <= line < order.size
+
+  spec held = order.value_at(line)
+  claim every at, charge in ledger.earlier {
+    if is_spared(ledger.earlier, at) { held.total(:net) >= held.total(:share(charge.id)) }
+  }
+
+  history = history_of(held, ledger.earlier)
+  prove is_line_kept(ledger.lines[line], held, ledger.earlier, ledger.is_kept)
+  prove every at, charge in ledger.earlier {
+    history.steps[at].share == held.total(:share(charge.id))
+  }
 }
 
 proof fn agreeing_goes_on(before: [Entry], steps: [Step], entries: [Entry], next: Step) {
