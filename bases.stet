@@ -207,3 +207,28 @@ pub spec fn Step.is_left_out_charge(self, base: Base) -> Bool {
 pub spec fn History.limit(self, base: Base) -> Int {
   min(@base(base), max(@worth() - @floor(base), 0))
 }
+
+// A charge that a base leaves out, and that nothing reduces, changes neither a line's base nor its
+// limit, wherever it comes among the line's other steps.
+pub proof fn left_out_charge_changes_nothing(
+  value: Int,
+  before: [Step],
+  charge: Step,
+  after: [Step],
+  base: Base,
+) {
+  spec id = charge.adjustment.id
+  spec with_it = History { value, steps: before + [charge] + after }
+  spec without_it = History { value, steps: before + after }
+
+  require charge.is_left_out_charge(base)
+  require every step in without_it.steps {
+    step.adjustment.id != id and not step.adjustment.reduces(id)
+  }
+
+  claim with_it.base(base) == without_it.base(base)
+  claim with_it.limit(base) == without_it.limit(base)
+
+  floor_has_the_charge(before, charge, after, base)
+  prove with_it.floor(base) == without_it.floor(base) + charge.share
+}

@@ -517,3 +517,21 @@ proof fn agreeing_goes_on(before: [Entry], steps: [Step], entries: [Entry], next
     prove tally(before, base, wanted) == tally_steps(steps, base, wanted)
   }
 }
+
+proof fn floor_has_the_charge(before: [Step], charge: Step, after: [Step], base: Base) {
+  spec id = charge.adjustment.id
+  spec steps = before + [charge] + after
+  spec others = before + after
+
+  require charge.is_left_out_charge(base)
+  require every step in others { step.adjustment.id != id and not step.adjustment.reduces(id) }
+
+  claim floor_of(steps, steps, base) == floor_of(others, others, base) + charge.share
+
+  prove left_of(others, id) == 0
+  prove every other: Text {
+    left_of(steps, other) == left_of(others, other) + if other == id { charge.share } else { 0 }
+  }
+
+  prove floor_of(others, steps, base) == floor_of(others, others, base)
+}
