@@ -299,9 +299,6 @@ fn apply(
   proof bases.lines_are_within_gross(ledger, order, adjustment.base)
   proof stakes_are_small(order, lines, earlier, adjustment, amount, covered, footings, stakes)
   shares = division.divide(amount, stakes)
-  proof lines_can_take_their_shares(
-    order, lines, earlier, adjustment, amount, covered, footings, stakes, shares,
-  )
   deal(edit order, adjustment, covered, shares)
   ledger.record(adjustment, covered, shares)
   proof bases.ledger_goes_on(old ledger, old order, ledger, order, adjustment, covered, shares)

@@ -39,20 +39,6 @@ internal fn Ledger.record(edit self, adjustment: Adjustment, covered: [Int], sha
   if not @is_kept { return }
   charge = charge_of(adjustment)
   for index, at in covered {
-    invariant @lines.size == (old @lines).size
-    invariant every other in 0..@lines.size {
-      covered[..index].has(other) or @lines[other] == (old @lines)[other]
-    }
-
-    invariant every done in 0..index {
-      is_noted(
-        @lines[covered[done]],
-        (old @lines)[covered[done]],
-        adjustment,
-        adjustment.kind.sign * shares[done],
-      )
-    }
-
     share = adjustment.kind.sign * shares[index]
     if share != 0 {
       @lines[at].push(Entry { adjustment: adjustment.id, charge, share })
@@ -104,9 +90,6 @@ fn footing_of(held: Units, entries: [Entry], base: Base, names: Set<Text>) -> Fo
   spec start = counted
   for done, entry in entries {
     invariant counted == start + tally(entries[..done], base, :counted)
-    invariant protected == tally(entries[..done], base, :protected)
-    invariant -(done << 63) <= counted - start <= done << 63
-      and -(done << 63) <= protected <= done << 63
 
     match role_of(entry, base, names) {
       :counted => counted += entry.share

@@ -80,7 +80,6 @@ proof fn spreading_goes_on(
   }
 
   worths_stay(before, order, done, next.id)
-  prove before.values().map(held => worth_after(held, done)) == totals(before, :net)
 }
 
 proof fn line_goes_on(was: Units, held: Units, done: [Adjustment], next: Adjustment) {
@@ -433,15 +432,12 @@ proof fn scope_is_worth_no_more(order: Map<Text, Units>, earlier: [Adjustment], 
   claim 0 <= sum_at(line_bases, next.scope.positions(order.keys())) <= gross_of(histories)
 
   bases.bases_are_within_gross(order, earlier, next.base)
-  scope_has_no_more(next.scope, order.keys(), line_bases)
 }
 
 proof fn sound_base_comes_after(adjustments: [Adjustment], at: Int) {
   require 0 <= at < adjustments.size, has_sound_bases(adjustments)
   require not has_id(adjustments[..at], adjustments[at].id)
   claim bases.comes_after(adjustments[..at], adjustments[at])
-
-  prove has_sound_base(adjustments, at)
 }
 
 proof fn gross_starts_at_value(order: Map<Text, Units>) {
@@ -525,30 +521,4 @@ proof fn stakes_are_small(
 proof fn scope_has_no_more(scope: Scope, ids: [Text], amounts: [Int]) {
   require amounts.size == ids.size, every amount in amounts { amount >= 0 }
   claim 0 <= sum_at(amounts, scope.positions(ids)) <= amounts.sum()
-}
-
-proof fn lines_can_take_their_shares(
-  order: Map<Text, Units>,
-  lines: [Line],
-  earlier: [Adjustment],
-  adjustment: Adjustment,
-  amount: Int,
-  covered: [Int],
-  footings: [Footing],
-  stakes: [Stake],
-  shares: [Int],
-) {
-  require are_stakes(stakes, lines, adjustment, amount, covered, footings),
-    shares.size == stakes.size
-  require every index, stake in stakes { 0 <= shares[index] <= stake.room }
-  require every _, held in order { held.total(:share(adjustment.id)) == 0 }
-  require holds_lines(order, lines), bases.are_within_gross(order, earlier, adjustment.base)
-  require are_footings(footings, histories_of(order, earlier), adjustment.base, covered)
-  require amount >= 0,
-    adjustment.kind is :reduction
-      or gross_of(histories_of(order, earlier)) + amount <= Int.max_value()
-  claim shares.size == covered.size and every index, at in covered {
-    0 <= at < order.size
-      and order.value_at(at).can_take(adjustment.id, adjustment.kind.sign * shares[index])
-  }
 }

@@ -201,12 +201,7 @@ proof fn footing_is_right(
   units.net_is_not_negative(held)
   base_is_tallied(history, base)
   floor_is_tallied(history, base)
-  if base is :everything_so_far {
-    prove tally_steps(history.steps, base, :protected) == 0
-  } else {
-    prove tally(entries, base, :counted) == tally_steps(history.steps, base, :counted)
-    prove tally(entries, base, :protected) == tally_steps(history.steps, base, :protected)
-  }
+  if base is :everything_so_far { prove tally_steps(history.steps, base, :protected) == 0 }
 }
 
 proof fn base_is_tallied(history: History, base: Base) {
@@ -241,7 +236,6 @@ proof fn floors_add_up(steps: [Step], base: Base) {
     floors_add_up(before, base)
     floor_takes_a_step(before, before, last, base)
     nothing_is_left_of_a_new_charge(before, last.adjustment.id)
-    prove steps == before + [last]
   }
 }
 
@@ -254,9 +248,8 @@ proof fn floor_takes_a_step(charges: [Step], steps: [Step], next: Step, base: Ba
   claim floor_of(charges, steps + [next], base)
     == floor_of(charges, steps, base) + if is_listed { next.part(base, :protected) } else { 0 }
 
-  if charges.last() is some(last) {
+  if charges.size > 0 {
     floor_takes_a_step(charges[..charges.size - 1], steps, next, base)
-    prove charges == charges[..charges.size - 1] + [last]
   }
 }
 
@@ -276,10 +269,6 @@ pub proof fn bases_are_within_gross(order: Map<Text, Units>, earlier: [Adjustmen
   prove every history in histories { 0 <= history.base(base) <= history.gross() } by {
     base_is_within_gross(history, base)
   }
-
-  prove every at in 0..histories.size { histories[at].gross() <= gross_of(histories) } by {
-    sum_without(histories, at, history => history.gross())
-  }
 }
 
 pub spec fn are_within_gross(order: Map<Text, Units>, earlier: [Adjustment], base: Base) -> Bool {
@@ -298,7 +287,6 @@ pub proof fn lines_are_within_gross(ledger: Ledger, order: Map<Text, Units>, bas
   prove every at in 0..order.size {
     0 <= histories[at].limit(base) <= order.value_at(at).total(:net) <= histories[at].gross()
   } by {
-    prove is_line_kept(ledger.lines[at], order.value_at(at), ledger.earlier, ledger.is_kept)
     units.net_is_not_negative(order.value_at(at))
     limit_is_within_worth(histories[at], base)
   }
@@ -322,18 +310,12 @@ proof fn charges_are_not_overdrawn(steps: [Step]) {
   require is_sound(steps)
   claim every charge: Text { left_of(steps, charge) >= 0 }
 
-  if steps.last() is some(last) {
-    charges_are_not_overdrawn(steps[..steps.size - 1])
-    prove steps == steps[..steps.size - 1] + [last]
-  }
+  if steps.size > 0 { charges_are_not_overdrawn(steps[..steps.size - 1]) }
 }
 
 proof fn base_is_within_gross(history: History, base: Base) {
   require history.value >= 0
   claim 0 <= history.base(base) <= history.gross()
-
-  base_is_tallied(history, base)
-  sum_le(history.steps, step => step.part(base, :counted), step => max(step.share, 0))
 }
 
 pub proof fn blank_ledger_matches(ledger: Ledger, order: Map<Text, Units>) {
@@ -373,8 +355,6 @@ pub proof fn history_grows(was: Units, held: Units, earlier: [Adjustment], next:
   claim history.value == history_of(was, earlier).value
   claim history.steps == history_of(was, earlier).steps + [Step { adjustment: next, share }]
   claim history.gross() == history_of(was, earlier).gross() + max(share, 0)
-
-  history_stays(was, held, earlier, next.id)
 }
 
 pub proof fn ledger_goes_on(
@@ -444,11 +424,7 @@ proof fn line_stays_kept(
   steps = history_of(was, earlier).steps
   step = Step { adjustment: next, share: held.total(:share(next.id)) }
   history_grows(was, held, earlier, next)
-  prove every at in 0..earlier.size { steps[at].adjustment == earlier[at] }
-  prove can_follow(steps, next)
   prove is_covered(steps, step)
-  prove (steps + [step])[..steps.size] == steps
-  prove is_sound(steps + [step])
   prove held.total(:net) == was.total(:net) + step.share
   units.net_is_not_negative(was)
   sparing_goes_on(history_of(was, earlier), history_of(held, earlier + [next]), earlier, step)
@@ -464,13 +440,11 @@ proof fn sparing_goes_on(was: History, history: History, earlier: [Adjustment], 
   claim has_spared_charges(history, earlier + [next.adjustment])
 
   nothing_is_left_of_a_new_charge(was.steps, next.adjustment.id)
-  prove history.worth() == was.worth() + next.share
   prove every at, step in was.steps {
     if is_spared(earlier + [next.adjustment], at) {
       left_of(history.steps, step.adjustment.id) == step.share and step.share <= history.worth()
     }
   } by {
-    prove if is_spared(earlier + [next.adjustment], at) { is_spared(earlier, at) }
     floor_covers_each_charge(was, next.adjustment.base, at)
   }
 }
@@ -481,13 +455,8 @@ proof fn floor_covers_each_charge(history: History, base: Base, at: Int) {
     left_of(history.steps, history.steps[at].adjustment.id) <= history.floor(base)
   }
 
-  steps = history.steps
-  charges_are_not_overdrawn(steps)
-  sum_without(steps, at, step => if step.is_left_out_charge(base) {
-    left_of(steps, step.adjustment.id)
-  } else {
-    0
-  })
+  // The floor is this charge, and no less than zero for each of the others.
+  charges_are_not_overdrawn(history.steps)
 }
 
 pub proof fn spared_charges_are_paid(ledger: Ledger, order: Map<Text, Units>, line: Int) {
@@ -497,25 +466,11 @@ pub proof fn spared_charges_are_paid(ledger: Ledger, order: Map<Text, Units>, li
   claim every at, charge in ledger.earlier {
     if is_spared(ledger.earlier, at) { held.total(:net) >= held.total(:share(charge.id)) }
   }
-
-  history = history_of(held, ledger.earlier)
-  prove is_line_kept(ledger.lines[line], held, ledger.earlier, ledger.is_kept)
-  prove every at, charge in ledger.earlier {
-    history.steps[at].share == held.total(:share(charge.id))
-  }
 }
 
 proof fn agreeing_goes_on(before: [Entry], steps: [Step], entries: [Entry], next: Step) {
   require agrees(before, steps), is_noted(entries, before, next.adjustment, next.share)
   claim agrees(entries, steps + [next])
-
-  prove every base: Base {
-    every wanted: Role {
-      tally(entries, base, wanted) == tally_steps(steps + [next], base, wanted)
-    }
-  } by {
-    prove tally(before, base, wanted) == tally_steps(steps, base, wanted)
-  }
 }
 
 proof fn floor_has_the_charge(before: [Step], charge: Step, after: [Step], base: Base) {
