@@ -77,6 +77,9 @@ proof fn spreading_goes_on(
       == outcome_of(before, unused_before, done[..at], earlier.id)
   } by {
     worths_stay(before, order, done[..at], next.id)
+
+    // An importer's proof needs this step, though the package's own doesn't.
+    shares_stay(before, order, earlier, next.id)
   }
 
   worths_stay(before, order, done, next.id)
@@ -239,6 +242,21 @@ proof fn worths_stay(
     worth_after(order.value_at(at), earlier) == worth_after(before.value_at(at), earlier)
   } by {
     worth_stays(before.value_at(at), order.value_at(at), earlier, id)
+  }
+}
+
+proof fn shares_stay(
+  before: Map<Text, Units>,
+  order: Map<Text, Units>,
+  earlier: Adjustment,
+  id: Text,
+) {
+  require is_adjusted(order, before, id), earlier.id != id
+  claim totals(order, :share(earlier.id)) == totals(before, :share(earlier.id))
+
+  // Each line keeps its own share.
+  prove every at in 0..order.size {
+    order.value_at(at).total(:share(earlier.id)) == before.value_at(at).total(:share(earlier.id))
   }
 }
 

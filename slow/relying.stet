@@ -16,6 +16,18 @@ fn price(lines: [Line], adjustments: [Adjustment]) -> (Portion, Map<Text, Amount
     }
   }
 
+  claim if succeeds { apportion.has_sound_bases(adjustments) }
+  claim if succeeds {
+    every at, adjustment in adjustments {
+      outcome = apportion.outcome_of(result.0.lines, result.1, adjustments[..at], adjustment.id)
+      apportion.keeps_to_its_base(adjustment, outcome)
+    }
+  }
+
+  claim if succeeds {
+    every _, held in result.0.lines { apportion.pays_spared_charges(held, adjustments) }
+  }
+
   claim if succeeds {
     every at, line in lines {
       every figure: Figure {
