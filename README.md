@@ -48,20 +48,45 @@ demo/main.stet is a longer example, with weights, saving and a piece that's spli
 | An adjustment's | Is one of |
 |-|-|
 | `kind` | `:reduction`, `:charge` |
-| `amount` | `:fixed(cents)`, or `:percent(8.875)` of what its scope is worth by then, rounded half up |
+| `amount` | `:fixed(cents)`, or `:percent(8.875)` of the sum of the bases in scope, rounded once, half up |
 | `scope` | `:every_line` (the default), `:only(ids)` |
 | `basis` | `:value` (the default), `:count`, or `:weight`, which needs a `unit_weight` on each line in scope |
+| `base` | `:everything_so_far` (the default), `:leaving_out(ids)`, `:list_value`, `:on(id)`: see below |
 
 `spread` fails on a repeated id, an unknown line, a missing weight, a line with a value and no units,
-or a total that doesn't fit in an Int. No number may be negative, and the types see to that, so
-convert one from outside with `Quantity.of(n)` or `Amount.of(n)`.
+or a total that doesn't fit in an Int. It also fails if a base leaves out an id that isn't among the
+adjustments (`:unknown_adjustment`), or is on something that isn't an earlier charge
+(`:no_earlier_charge`). No number may be negative, and the types see to that, so convert one from
+outside with `Quantity.of(n)` or `Amount.of(n)`.
+
+## Bases
+An adjustment's `base` is the part of each line that it works on. One that would be below zero is zero.
+
+| Base | Is, for each line | Use it for |
+|-|-|-|
+| `:everything_so_far` | Its value, with its shares of all the earlier adjustments | A gift card |
+| `:leaving_out(["gst", "pst"])` | The same, without its shares of those charges or reductions | Taxes that don't compound, or a coupon for goods alone |
+| `:list_value` | Its value alone, leaving out every earlier adjustment | Discounts that don't compound |
+| `:on("ship")` | What's left of that earlier charge, leaving out the value and everything else | A shipping voucher, or a fuel surcharge |
+
+- **The ids that are left out are a set.** Naming the adjustment itself or a later one makes no
+  difference, so every tax can be given the same list.
+- **What's left of a charge** is the line's share of it, less the reductions made `:on` it so far. No
+  other reduction lessens it. Leaving out a charge leaves out those reductions too. A charge that's
+  made on another is a charge of its own, so to leave out both, name both.
+- **A reduction has two limits,** whether it goes by value, count or weight. It takes no more from a
+  line than its base. Nor does it take a line's worth below the sum of what's left of the charges that
+  it leaves out, and it takes nothing from a line that's already at or below that.
+- **These limits are on a line as a whole.** Its share is dealt to its units like any other, to keep
+  their nets even. So a voucher's odd cent may go to a unit that didn't get the shipping's.
 
 ## How it divides
-- **Among lines,** in proportion to the basis. Value means what a line is worth after the earlier
-  adjustments. Odd cents go to the largest remainders, and then to the earlier lines.
-- **A reduction stops at zero.** What one line can't bear moves to the others in scope, and what none
-  can bear is reported as unused. Lines that are free or weightless share, by count, whatever no
-  other line can. So a charge is unused only if it covers no units.
+- **Among lines,** in proportion to the basis. By value means in proportion to the lines' bases.
+  Odd cents go to the largest remainders, and then to the earlier lines.
+- **A reduction stops at its limits,** which with the default base is at zero. What one line can't
+  bear moves to the others in scope, and what none can bear is reported as unused. Lines that measure
+  nothing, having no base or no weight, share by count whatever no other line can. So a charge is
+  unused only if it covers no units.
 - **Among a line's units,** evenly. They never differ in net by more than a cent.
 - **A split** takes a proportional mix of each line's units. For each line, the piece's value, net
   and shares are less than a cent from their exact part of the portion that it's split from.
@@ -72,21 +97,25 @@ convert one from outside with `Quantity.of(n)` or `Amount.of(n)`.
 
 Time and memory don't depend on quantities. A line has at most two runs, and one more for each
 adjustment that covers it, and each run lists its shares. Spreading ten adjustments over each of
-50,000 lines, with 25 billion units, takes about half a second and 380 MB. A line of many units
-grows with the square of its adjustments: it's saved in about 360 KB with 100, and 36 MB with 1,000.
+50,000 lines, with 25 billion units, takes about half a second and 380 MB, and half as long again if
+they all name bases. A line of many units grows with the square of its adjustments: it's saved in
+about 360 KB with 100, and 36 MB with 1,000.
 
 ## What's proved
 The claims are at the top of `spread` and `Portion.split_off`, and on the types `Run` and `Units`.
-rules.stet, division.stet and evenness.stet define their terms, and the lemmas are in proofs/. They
-assume std's own claims, and that memory doesn't run out. Your program needn't prove them. If its own
-claims rely on them, as slow/relying.stet's do, it proves them again, which takes about a minute once.
+rules.stet, bases.stet, division.stet and evenness.stet define their terms, and the lemmas are in
+proofs/. They assume std's own claims, and that memory doesn't run out. Your program needn't prove
+them. If its own claims rely on them, as slow/relying.stet's do, it proves them again, which takes a
+minute or two once.
 
-Of `spread`, and each adjustment that it applies:
+Of `spread`, and each adjustment that it applies, whatever its base:
 - The whole order has each line's quantity and value, as they were given.
-- The shares and the unused part add up to the amount. For a percentage, that's of what its scope is
-  worth by then, rounded half up.
-- A part is unused only if a reduction has taken every line in scope to zero, or a charge covers no
-  units. Nothing else is reported as unused.
+- The shares and the unused part add up to the amount. For a percentage, that's of the sum of the
+  bases in scope, rounded half up.
+- A reduction keeps to both of its limits on each line. In the end, a line is worth at least its share
+  of any one charge that all the later reductions leave out.
+- A part is unused only if a reduction has taken all that its limits allow from every line in scope,
+  or a charge covers no units. Nothing else is reported as unused.
 - Each line's share is less than a cent from its exact share. That's in proportion to the basis, with
   what a line can't bear moved to the others as above, and nothing rounded.
 - Each unit's share is less than a cent from an equal part of its line's share, and of its line's
@@ -96,7 +125,11 @@ Of `spread`, and each adjustment that it applies:
   order, and they add up from its value to its net.
 - It always ends, and never panics. A refusal names a fault that the order really has, so one with
   none is accepted. (For `:too_large` that's only partly proved: see below.) An order with a repeated
-  id, an unknown line, a missing weight or a value without units is always refused.
+  id, an unknown line, a missing weight, a value without units, or a base that names what it may not,
+  is always refused.
+
+Of a line's base and limits: a charge that the base leaves out, and that no reduction is on, changes
+neither the base nor the most that a reduction may take.
 
 Of `split_off`, on any portion, even a piece or one that was read back:
 - It takes just the quantities that were picked. It's refused exactly when a line is unknown or has
@@ -111,6 +144,8 @@ in each share. `quantity()`, `value()`, `net()` and `share_of(id)` add up the un
 they return.
 
 ## What's only tested
+- That a charge which every later adjustment leaves out changes no line's share of any other
+  adjustment, and no other's unused part. Random orders are compared with and without such a charge.
 - Who gets an odd cent: which line, which unit, and which side of a split. Each unit's shares are
   compared with a model that deals single cents, and splits with examples.
 - Just where `:too_large` begins. It's proved not to refuse an order that would fit with no
