@@ -1,15 +1,25 @@
 # Notes
 
 ## Open questions about the spec
-None.
+1. What should cancelling a charge do when a reduction has used that charge up? Say a gift card paid
+   for a book and its shipping. Taking the shipping away would leave the book below zero, against
+   rule 1, and shrinking the gift card is against rule 10. For now it's refused, naming the line and
+   the reduction, and the caller may cancel both together.
+2. May the saved text record the order of the adjustments? A cancellation has to tell it from a
+   line's units. It can, unless adjustments of under a cent a unit brought the line back to just
+   what it was worth earlier, when two orders may be saved alike. Then it takes an order that keeps
+   each unit's own, judges rule 1 by that, and lists the shares in it. No line's amounts depend on it.
 
 ## Rules that must always hold
-These hold whatever the adjustments' bases.
-1. No reduction takes a unit below zero, even if a later charge would bring it back up.
+These hold whatever the adjustments' bases. Rules 3, 7 and 8, and a line's exact share in rule 6, are
+about the order as it's spread, since a cancellation works nothing out again.
+1. No reduction takes a unit below zero, even if a later charge would bring it back up. That
+   still holds after a cancellation.
 2. An adjustment never touches a line outside its scope.
 3. Every cent of an adjustment is either on a unit or reported as unused, and none is unused while
    the lines in scope could still bear it.
-4. However the whole is split up, the pieces add back to every line and every adjustment exactly.
+4. However the whole is split up, the pieces add back to every line and every adjustment exactly,
+   counting what cancellations have refunded.
 5. A split takes just the units that were asked for. No unit is split off twice, and a split that's
    refused changes nothing.
 6. For each adjustment, each line's share and each unit's is less than a cent from its exact share,
@@ -19,6 +29,9 @@ These hold whatever the adjustments' bases.
    and no other's unused part. They're the same as if it weren't in the list.
 8. A reduction never takes more from a line than its base, and never uses up a charge that it leaves
    out: it doesn't take the line's worth below the sum of what's left of those charges.
+9. A cancellation's amount to refund is exactly the portion's net before, less its net after.
+10. A cancellation changes no line's quantity, its value, or its share of any other adjustment.
+11. A cancellation that's refused changes nothing.
 
 ## Other rules
 - An adjustment has one base, which is worked out for each line in its scope, and is never below
@@ -56,3 +69,11 @@ These hold whatever the adjustments' bases.
   a dearer one follows a cheaper one.
 - An order is too large if its quantity, its weight, or its value with all of its charges is over
   2^63 - 1, whatever its reductions, or if a percentage comes to more than that.
+- The ids to cancel are a set, and are cancelled together. Afterwards that portion has no share of
+  them, and pieces that were split off earlier keep theirs.
+- A cancellation is refused for the first id whose `share_of` is 0, even if the order has that
+  adjustment, as when it went unused or is only on other pieces. That comes before any other refusal.
+- A cancellation is refused if, without those adjustments, a reduction would take a line below zero.
+  That's judged on the line as a whole, and the refusal names the first such line and its reduction.
+- A line that loses a share has its other shares dealt to its units again, so that they stay even
+  (rule 6). Odd cents may move between its units. The other lines are left just as they are.
