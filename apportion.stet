@@ -30,6 +30,7 @@ pub type SpreadError = terms.SpreadError
 pub type Portion = portion.Portion
 pub type Pick = portion.Pick
 pub type SplitError = portion.SplitError
+pub type CancelError = portion.CancelError
 pub type Units = units.Units
 pub type Run = units.Run
 pub type RunLength = units.RunLength

@@ -21,6 +21,18 @@ pub SplitError is Shown {
   }
 }
 
+pub type CancelError = no_share(Text) | below_zero(line: Text, reduction: Text)
+
+pub CancelError is Shown {
+  fn text(self) -> Text {
+    match self {
+      :no_share(adjustment) => "there's no share of '{adjustment}' to cancel"
+      :below_zero(line, reduction) =>
+        "cancelling would leave '{reduction}' taking line '{line}' below zero"
+    }
+  }
+}
+
 internal fn Portion.new(take lines: Map<Text, Units>) -> Portion { Portion { lines } }
 
 // Returns how many units there are, over all the lines.
@@ -162,6 +174,29 @@ fn Portion.counts_to_take(self, picks: [Pick]) -> Map<Text, Quantity> fails Spli
   }
 
   counts
+}
+
+// Removes the portion's shares of these adjustments, and returns the amount to refund, which is
+// negative if more is now owed. Nothing is worked out again, so each line keeps its other shares.
+// It's refused if one of those would then take a line below zero.
+pub fn Portion.cancel(edit self, ids: [Text]) -> Int fails CancelError {
+  var shares = Map<Text, Int>()
+  for _, units in @lines { units.add_shares(edit shares) }
+  for id in ids {
+    if (shares.get(id) else 0) == 0 { fail :no_share(id) }
+  }
+
+  // No line is replaced until all of them have been accepted.
+  cancelled = Set.of(ids)
+  var changed = Map<Text, Units>()
+  for line, units in @lines {
+    if not units.lists_any(cancelled) { continue }
+    changed[line] = units.without(cancelled) catch e { fail :below_zero(line, e.reduction) }
+  }
+
+  net_before = @net()
+  for line, units in take changed { @lines[line] = units }
+  net_before - @net()
 }
 
 // A portion can be saved as JSON, and split when it's read back.

@@ -9,6 +9,7 @@ part proofs/units
 import json { Json }
 import ./amounts { Amount, Quantity, is_near }
 import ./evenness { fall, is_even, rise }
+import ./sequence
 
 // What one adjustment adds to one unit. A reduction's amount is negative.
 pub data Share { adjustment: Text, amount: Int }
@@ -257,6 +258,36 @@ internal fn Units.split_off(edit self, count: Quantity) -> Units {
   proof carrying_is_fair(taken, before, count, quantity, carry)
   @runs = kept
   Units { runs: taken }
+}
+
+// Adds the units' share of each adjustment to its total.
+internal fn Units.add_shares(self, edit totals: Map<Text, Int>) {
+  for run in @runs {
+    for share in run.shares {
+      totals.get_or_insert(share.adjustment, 0) += run.count * share.amount
+    }
+  }
+}
+
+internal fn Units.lists_any(self, ids: Set<Text>) -> Bool {
+  @runs.any(run => run.shares.any(share => ids.has(share.adjustment)))
+}
+
+internal data BelowZero { reduction: Text }
+
+// Returns the units with no share of these adjustments. The line's other shares are dealt again,
+// since just dropping some from each unit would leave the units uneven, or some below zero.
+internal fn Units.without(self, ids: Set<Text>) -> Units fails BelowZero {
+  var shares = Map.of_pairs(sequence.adjustments_in_order(@runs).map(id => (copy id, 0)))
+  @add_shares(edit shares)
+  var units = Units.new(@quantity(), @value())
+  for id, amount in shares {
+    if ids.has(id) { continue }
+    if units.net() + amount < 0 { fail BelowZero { reduction: id } }
+    units.adjust(id, amount)
+  }
+
+  units
 }
 
 // A run as it's saved. Its net follows from the rest.

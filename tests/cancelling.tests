@@ -1,0 +1,149 @@
+import apportion { Adjustment, Amount, CancelError, Line, Pick, Portion, Quantity }
+import json
+
+fn line(id: Str, quantity: Quantity, each_unit: Amount) -> Line {
+  Line { id, quantity, value: :per_unit(each_unit) }
+}
+
+fn charge(id: Str, cents: Amount) -> Adjustment {
+  Adjustment { id, kind: :charge, amount: :fixed(cents) }
+}
+
+fn reduction(id: Str, cents: Amount) -> Adjustment {
+  Adjustment { id, kind: :reduction, amount: :fixed(cents) }
+}
+
+fn order_of(lines: [Line], adjustments: [Adjustment]) -> Portion {
+  apportion.spread(lines, adjustments).0
+}
+
+fn read_back(portion: Portion) -> Portion { json.decode<Portion>(json.encode(portion)) }
+
+fn one(id: Str) -> List<Pick> { [Pick { line: id, quantity: 1 }] }
+
+fn nets(portion: Portion) -> List<Int> { portion.lines.map((_, units) => Int(units.net())) }
+
+fn book_and_toys() -> Portion {
+  order_of(
+    [line("book", 1, 20_00), line("toy", 2, 15_00)],
+    [Adjustment { ..charge("ship", 9_00), basis: :count }],
+  )
+}
+
+test "a late delivery's shipping is refunded, and a later return doesn't refund it again" {
+  var order = book_and_toys()
+  expect order.cancel(["ship"]) == 9_00
+  expect order.net() == 50_00 and order.share_of("ship") == 0
+  var saved = read_back(order)
+  expect saved.split_off(one("toy")).net() == 15_00
+}
+
+test "after a return, the rest and the piece each refund their own share" {
+  var order = book_and_toys()
+  var piece = order.split_off(one("toy"))
+  expect piece.net() == 18_00
+  var rest = read_back(order)
+  expect rest.cancel(["ship"]) == 6_00 and rest.net() == 35_00
+  expect piece.share_of("ship") == 3_00
+  expect piece.cancel(["ship"]) == 3_00
+}
+
+test "an exemption cancels one of two taxes" {
+  gst = Adjustment {
+    id: "gst",
+    kind: :charge,
+    amount: :percent(5),
+    base: :leaving_out(["gst", "pst"]),
+  }
+
+  pst = Adjustment { ..gst, id: "pst", amount: :percent(7) }
+  var order = order_of([line("coat", 1, 100_00)], [gst, pst])
+  expect order.cancel(["pst"]) == 7_00 and order.net() == 105_00
+}
+
+test "the tax on cancelled shipping stays" {
+  tax = Adjustment { id: "tax", kind: :charge, amount: :percent(10) }
+  var order = order_of([line("desk", 1, 200_00)], [charge("ship", 10_00), tax])
+  expect order.share_of("tax") == 21_00
+  expect order.cancel(["ship"]) == 10_00
+  expect order.share_of("tax") == 21_00 and order.net() == 221_00
+}
+
+test "a voided coupon is a negative refund" {
+  var order = order_of([line("mug", 3, 10_00)], [reduction("coupon", 6_00)])
+  expect order.cancel(["coupon"]) == -6_00 and order.net() == 30_00
+  expect order.split_off(one("mug")).net() == 10_00
+}
+
+test "shipping can be cancelled with its voucher, or without" {
+  lines = [
+    Line { ..line("lamp", 1, 40_00), unit_weight: 1 },
+    Line { ..line("rug", 1, 10_00), unit_weight: 3 },
+  ]
+
+  ship = Adjustment { ..charge("ship", 8_00), basis: :weight }
+  member = Adjustment { id: "member", kind: :reduction, amount: :percent(50), base: :on("ship") }
+  var both = order_of(lines, [ship, member]), alone = order_of(lines, [ship, member])
+  expect both.cancel(["ship", "member", "ship"]) == 4_00 and nets(both) == [40_00, 10_00]
+  expect alone.cancel(["ship"]) == 8_00 and nets(alone) == [39_00, 7_00]
+}
+
+test "a slip or a second refund is refused, and no ids change nothing" {
+  var order = book_and_toys()
+  expect order.cancel(["ship", "shiping", "tax"]) fails :no_share("shiping")
+  expect order.net() == 59_00 and order == book_and_toys()
+  expect order.cancel([]) == 0 and order == book_and_toys()
+  expect order.cancel(["ship"]) == 9_00
+  expect order.cancel(["ship"]) fails :no_share("ship")
+}
+
+test "an adjustment that went unused, or is only on another piece, is refused" {
+  wrap = Adjustment { ..charge("wrap", 2_00), scope: :only(["book"]) }
+  voucher = Adjustment { ..reduction("voucher", 5_00), scope: :only([]) }
+  var order = order_of([line("book", 1, 20_00), line("toy", 2, 15_00)], [wrap, voucher])
+  expect order.cancel(["voucher"]) fails :no_share("voucher")
+  _ = order.split_off(one("book"))
+  expect order.cancel(["wrap"]) fails :no_share("wrap")
+}
+
+test "a charge that a reduction has used up can only be cancelled along with it" {
+  ship = Adjustment { ..charge("ship", 6_00), basis: :count }
+  gift = Adjustment { ..reduction("gift", 12_00), scope: :only(["book"]) }
+  before = order_of([line("toy", 1, 15_00), line("book", 1, 10_00)], [ship, gift])
+  var order = copy before
+  expect order.cancel(["ship"]) fails :below_zero("book", "gift")
+  expect order.cancel(["ship", "tax"]) fails :no_share("tax")
+  expect order == before
+  expect order.cancel(["ship", "gift"]) == -6_00 and nets(order) == [15_00, 10_00]
+}
+
+test "a later charge doesn't make up for a line that would be below zero" {
+  adjustments = [charge("ship", 5_00), reduction("gift", 10_01), charge("fee", 20_00)]
+  var order = order_of([line("book", 1, 10_00)], adjustments)
+  expect order.cancel(["ship"]) fails :below_zero("book", "gift")
+  expect order.cancel(["fee"]) == 20_00
+}
+
+// The second tea has the shipping's odd cent, and so a cent more of the coupon than it's worth.
+test "a line may come down to just zero, whichever units had the odd cents" {
+  tea = Line { id: "tea", quantity: 3, value: :total(10_00) }
+  var order = order_of([tea], [charge("ship", 1_00), reduction("coupon", 10_00)])
+  expect order.lines["tea"].runs.any(run => run.value + run.share_of("coupon") < 0)
+  expect order.cancel(["ship"]) == 1_00
+  expect order == order_of([tea], [reduction("coupon", 10_00)])
+}
+
+// Just dropping the shipping would leave nets of 334, 333 and 332, which can't be read back.
+test "a line's units are even again afterwards" {
+  tea = Line { id: "tea", quantity: 3, value: :total(10_00) }
+  var order = order_of([tea], [charge("ship", 2_00), reduction("coupon", 2), charge("fee", 1)])
+  expect order.cancel(["ship"]) == 2_00
+  expect order.lines["tea"].runs.all(run => run.net == 333)
+  expect read_back(order) == order
+}
+
+test "a refusal says what's wrong" {
+  expect "{CancelError.no_share("ship")}" == "there's no share of 'ship' to cancel"
+  expect "{CancelError.below_zero("book", "gift")}"
+    == "cancelling would leave 'gift' taking line 'book' below zero"
+}
