@@ -1,5 +1,5 @@
-// Spreads and splits an order that's far larger than a real one, to catch work that grows with the
-// number of units or with the square of the number of lines.
+// Spreads, splits and cancels on an order that's far larger than a real one, to catch work that
+// grows with the number of units or with the square of the number of lines.
 
 import apportion { Adjustment, Base, Basis, Line, Pick }
 
@@ -41,7 +41,7 @@ fn with_bases(take adjustments: List<Adjustment>) -> List<Adjustment> {
   adjustments
 }
 
-fn spread_and_split(lines: [Line], adjustments: [Adjustment]) {
+fn run_through(lines: [Line], adjustments: [Adjustment]) {
   start = Clock.monotonic()
   (order, _) = apportion.spread(lines, adjustments)
   Console.print("spread {order.quantity()} units in {Clock.monotonic() - start}")
@@ -53,9 +53,19 @@ fn spread_and_split(lines: [Line], adjustments: [Adjustment]) {
 
   if refunded + rest.net() != order.net() { panic("the pieces don't add back to the order") }
   Console.print("split off {lines.size} pieces by {Clock.monotonic() - start}")
+
+  // This deals every line again, and names as many ids as there are lines.
+  var ids: List<Text> = ["all 0"]
+  for at, line in lines {
+    if rest.lines[line.id].share_of("own {at}") != 0 { ids.push("own {at}") }
+  }
+
+  refunded += rest.cancel(ids)
+  if refunded + rest.net() != order.net() { panic("the refund doesn't add back to the order") }
+  Console.print("cancelled {ids.size} adjustments by {Clock.monotonic() - start}")
 }
 
 fn main() {
-  spread_and_split(large_lines(), large_adjustments())
-  spread_and_split(large_lines(), with_bases(large_adjustments()))
+  run_through(large_lines(), large_adjustments())
+  run_through(large_lines(), with_bases(large_adjustments()))
 }

@@ -299,8 +299,7 @@ test "pieces of pieces are proportional, and have just the order's units" (seed:
   for _ in 0..8 {
     from = rng.below(pieces.size)
     before = copy pieces[from]
-    picks =
-      before.lines.map((line, units) => Pick { line, quantity: rng.below(units.quantity() + 1) })
+    picks = draw_picks(edit rng, before)
     piece = pieces[from].split_off(picks)
     for pick in picks.filter(each => each.quantity > 0) {
       part = piece.lines[pick.line]
@@ -323,6 +322,107 @@ test "pieces of pieces are proportional, and have just the order's units" (seed:
     pieces.push(piece)
     expect census(pieces, adjustments) == census([order], adjustments)
   }
+}
+
+// Draws some of the adjustments that the portion has a share of.
+fn draw_cancelled(edit rng: random.Rng, portion: Portion, adjustments: [Adjustment]) -> List<Text> {
+  var ids = adjustments.map(each => each.id).filter(id => portion.share_of(id) != 0)
+  rng.shuffle(edit ids)
+  ids.truncate(1 + rng.below(3))
+  ids
+}
+
+fn draw_picks(edit rng: random.Rng, portion: Portion) -> List<Pick> {
+  portion.lines.map((line, units) => Pick { line, quantity: rng.below(units.quantity() + 1) })
+}
+
+// Deals a line the shares that it keeps. Returns those units, and the first reduction that takes
+// one below zero, if any does.
+fn model_cancel(line: Units, adjustments: [Adjustment], ids: [Text]) -> (List<Unit>, Text?) {
+  var units = model_units(line.quantity(), line.value())
+  for Adjustment { id, kind, .. } in adjustments {
+    for edit unit in units { unit.shares.push(0) }
+    if not ids.has(id) { deal(edit units, line.share_of(id).abs(), kind) }
+    if units.any(unit => unit.net() < 0) { return (units, id) }
+  }
+
+  (units, none)
+}
+
+// Whether the line's units may not show the order of its adjustments (NOTES.md, question 2).
+fn hides_its_order(line: Units, adjustments: [Adjustment]) -> Bool {
+  shares = adjustments.map(each => line.share_of(each.id)).filter(share => share != 0)
+  worths = List.filled_by(shares.size + 1, done => shares[..done].sum())
+  shares.any(share => share.abs() < line.quantity()) and Set.of(worths).size < worths.size
+}
+
+test "a cancellation leaves the units that the model deals, or is refused where it goes below zero" (
+  seed: u64,
+) {
+  var rng = random.new(seed)
+  for _ in 0..30 {
+    (lines, adjustments) = draw_order(edit rng)
+    var (portion, _) = apportion.spread(lines, adjustments)
+    if rng.below(2) == 0 { portion = portion.split_off(draw_picks(edit rng, portion)) }
+
+    // The next test covers these lines too.
+    unclear = portion.lines.filter((_, units) => hides_its_order(units, adjustments))
+    _ = portion.split_off(unclear.map((line, units) => Pick { line, quantity: units.quantity() }))
+
+    ids = draw_cancelled(edit rng, portion, adjustments)
+    model = portion.lines.map((_, units) => model_cancel(units, adjustments, ids))
+    _ = portion.cancel(ids) catch e {
+      at = model.find_where(line => line.1 is not none) else panic("the model accepts it")
+      expect model[at].1 is some(reduction)
+        and e == :below_zero(portion.lines.key_at(at), reduction)
+      continue
+    }
+
+    expect model.all(line => line.1 is none)
+    expect portion.lines.map((_, units) => expanded(units, adjustments))
+      == model.map(line => line.0)
+  }
+}
+
+test "after any splits and cancellations, the pieces and the refunds add back to the order" (
+  seed: u64,
+) {
+  var rng = random.new(seed)
+  (lines, adjustments) = draw_order(edit rng)
+  (order, _) = apportion.spread(lines, adjustments)
+  var pieces: List<Portion> = [order], refunded = 0
+  for _ in 0..12 {
+    from = rng.below(pieces.size)
+    before = copy pieces[from]
+    if rng.below(2) == 0 {
+      pieces.push(pieces[from].split_off(draw_picks(edit rng, before)))
+      continue
+    }
+
+    ids = draw_cancelled(edit rng, before, adjustments)
+    refund = pieces[from].cancel(ids) catch e {
+      expect e is :below_zero(line, _) and ids.any(id => before.lines[line].share_of(id) > 0)
+      expect pieces[from] == before
+      continue
+    }
+
+    refunded += refund
+    after = pieces[from]
+    expect refund == ids.sum(id => before.share_of(id)) and refund == before.net() - after.net()
+    expect json.decode<Portion>(json.encode(after)) == after
+    expect after.lines.keys() == before.lines.keys()
+    for line, units in after.lines {
+      was = before.lines[line]
+      expect units.quantity() == was.quantity() and units.value() == was.value()
+      expect units.runs.size <= 2 + adjustments.count(each => units.share_of(each.id) != 0)
+      if ids.all(id => was.share_of(id) == 0) { expect units == was }
+      for Adjustment { id, .. } in adjustments {
+        expect units.share_of(id) == if ids.has(id) { 0 } else { was.share_of(id) }
+      }
+    }
+  }
+
+  expect pieces.sum(piece => piece.net()) + refunded == order.net()
 }
 
 data Sized { quantity: apportion.Quantity, value: apportion.Value, weight: apportion.Weight }
@@ -363,4 +463,15 @@ test "numbers of any size are spread and split exactly, or refused" (
   piece = rest.split_off(lines.map(line => Pick { line: line.id, quantity: line.quantity / 3 }))
   expect piece.net() + rest.net() == order.net()
   expect order.value() + adjustments.sum(each => order.share_of(each.id)) == order.net()
+
+  // Cancelling the reductions leaves the most that the rest can be worth.
+  for kind in [Kind.reduction, Kind.charge] {
+    ids = adjustments
+      .filter(each => each.kind == kind and rest.share_of(each.id) != 0)
+      .map(each => each.id)
+    due = ids.sum(id => rest.share_of(id))
+    expect rest.cancel(ids) == due and json.decode<Portion>(json.encode(rest)) == rest
+  }
+
+  expect rest.net() == rest.value()
 }

@@ -19,6 +19,12 @@ test "an order that's read back can be split" {
   expect json.decode<Portion>(json.encode(order)).net() == 1333
 }
 
+test "an adjustment can be cancelled on an order that's read back" {
+  var order = json.decode<Portion>(saved_mugs)
+  expect order.cancel(["coupon"]) == -1000
+  expect json.encode(order) == `{"mug":[{"count":3,"value":1000,"shares":[]}]}`
+}
+
 fn saved_run(count: Int, value: Int, amounts: [Int]) -> Text {
   shares = amounts.map(amount => "\{\"adjustment\":\"{amount}\",\"amount\":{amount}}")
   "\{\"count\":{count},\"value\":{value},\"shares\":[{shares.join(",")}]}"
@@ -71,6 +77,28 @@ test "saved units that are uneven are refused" {
 test "a saved line has its dearer units first" {
   expect is_readable(saved_units([(6, 0, 0), (5, 0, 0)]))
   expect not is_readable(saved_units([(5, 0, 0), (6, 0, 0)]))
+}
+
+test "a cancellation copes with edited units that repeat a share, or disagree on the order" {
+  runs = each(saved_run(1, 5, [1, 2, -3]) + "," + saved_run(1, 5, [-3, 2, 1]), saved_run(2, 5, [
+    1, 2, -3, 1, -1,
+  ]))
+
+  before = json.decode<Portion>("\{\"mug\":[{runs}]}")
+  var order = copy before
+  expect order.cancel(["2"]) == 4 and order.net() == 6
+  for id in ["1", "-1", "-3"] { expect order.share_of(id) == before.share_of(id) }
+  expect json.decode<Portion>(json.encode(order)) == order
+}
+
+test "the largest amounts that can be saved can be cancelled" {
+  most = Int.max_value()
+  saved = json.decode<Portion>("\{\"mug\":[{saved_run(most, 0, [1, -1])}]}")
+  var order = copy saved
+  expect order.cancel(["1"]) fails :below_zero("mug", "-1")
+  expect order.cancel(["-1"]) == -most and order.cancel(["1"]) == most
+  order = saved
+  expect order.cancel(["1", "-1"]) == 0
 }
 
 test "a line that's saved twice is refused" {
