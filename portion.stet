@@ -1,7 +1,7 @@
 // An order whose adjustments have been spread, or any piece of one.
 
 import ./amounts { Amount, Quantity }
-import ./units { Figure, Run, SavedRun, Units }
+import ./units { Figure, Run, SavedRun, Units, refunds_add_up }
 
 // The units of each line, by the line's id.
 pub type Portion { pub readonly lines: Map<Text, Units> }
@@ -180,23 +180,93 @@ fn Portion.counts_to_take(self, picks: [Pick]) -> Map<Text, Quantity> fails Spli
 // negative if more is now owed. Nothing is worked out again, so each line keeps its other shares.
 // It's refused if one of those would then take a line below zero.
 pub fn Portion.cancel(edit self, ids: [Text]) -> Int fails CancelError {
-  var shares = Map<Text, Int>()
-  for _, units in @lines { units.add_shares(edit shares) }
-  for id in ids {
-    if (shares.get(id) else 0) == 0 { fail :no_share(id) }
+  // It's refused for the first id that has no share, and otherwise only for a line whose value
+  // doesn't cover the reductions that would stay.
+  claim (fails :no_share(_)) == any id in ids { (old self).total(:share(id)) == 0 }
+  claim if fails :no_share(id) { @is_first_without_share(ids, id) }
+  claim if fails :below_zero(line, reduction) {
+    @lines.get(line) is some(units) and units.may_go_below_zero(Set.of(ids), reduction)
   }
+
+  claim if fails or ids.is_empty() { identical(self, old self) }
+
+  // The refund is what the portion's net goes down by, and what those adjustments had added.
+  claim if succeeds { result == (old self).total(:net) - @total(:net) }
+  claim if succeeds { result == (old self).added_by(Set.of(ids)) }
+
+  // Each line has no share of them, and keeps its quantity, its value and every other share.
+  claim @lines.keys() == (old @lines).keys()
+  claim if succeeds {
+    every line: Text {
+      @line_total(line, :quantity) == (old self).line_total(line, :quantity)
+        and @line_total(line, :value) == (old self).line_total(line, :value)
+    }
+  }
+
+  claim if succeeds {
+    every line: Text {
+      every id: Text {
+        @line_total(line, :share(id))
+          == if ids.has(id) { 0 } else { (old self).line_total(line, :share(id)) }
+      }
+    }
+  }
+
+  if @first_without_share(ids) is some(id) { fail :no_share(id) }
 
   // No line is replaced until all of them have been accepted.
   cancelled = Set.of(ids)
-  var changed = Map<Text, Units>()
-  for line, units in @lines {
-    if not units.lists_any(cancelled) { continue }
-    changed[line] = units.without(cancelled) catch e { fail :below_zero(line, e.reduction) }
+  var changes = List<Units?>()
+  for at in 0..@lines.size {
+    invariant changes.size == at
+    invariant every done, change in changes {
+      was = @lines.value_at(done)
+      (change else was).is_without(was, cancelled) and (change is none or not ids.is_empty())
+    }
+
+    units = @lines.value_at(at)
+    if units.lists_any(cancelled) {
+      left = units.without(cancelled) catch e { fail :below_zero(@lines.key_at(at), e.reduction) }
+      changes.push(left)
+    } else {
+      changes.push(none)
+    }
   }
 
   net_before = @net()
-  for line, units in take changed { @lines[line] = units }
+  for at, change in take changes {
+    invariant @lines.keys() == (old @lines).keys()
+    invariant not ids.is_empty() or identical(self, old self)
+    invariant every done in 0..at {
+      @lines.value_at(done).is_without((old @lines).value_at(done), cancelled)
+    }
+
+    invariant every later in at..@lines.size {
+      @lines.value_at(later) == (old @lines).value_at(later)
+    }
+
+    if take change is some(units) { @lines.value_at(at) = units }
+  }
+
+  proof refunds_add_up(@lines.values(), (old @lines).values(), cancelled)
   net_before - @net()
+}
+
+// Adds up every adjustment in one pass, since there may be as many ids as lines.
+fn Portion.first_without_share(self, ids: [Text]) -> Text? {
+  claim (result is none) == every id in ids { @total(:share(id)) != 0 }
+  claim if result is some(id) { @is_first_without_share(ids, id) }
+
+  var shares = Map<Text, Int>()
+  for at in 0..@lines.size {
+    invariant every id: Text {
+      (shares.get(id) else 0) == @lines.values()[..at].sum(units => units.total(:share(id)))
+    }
+
+    @lines.value_at(at).add_shares(edit shares)
+  }
+
+  ids.first_where(id => (shares.get(id) else 0) == 0)
 }
 
 // A portion can be saved as JSON, and split when it's read back.
@@ -251,6 +321,18 @@ pub spec fn Portion.line_total(self, line: Text, figure: Figure) -> Int {
 
 pub spec fn Portion.count_like(self, line: Text, unit: Run) -> Int {
   if @lines.get(line) is some(units) { units.count_like(unit) } else { 0 }
+}
+
+pub spec fn Portion.added_by(self, ids: Set<Text>) -> Int {
+  @lines.values().sum(units => units.added_by(ids))
+}
+
+pub spec fn Portion.is_first_without_share(self, ids: [Text], id: Text) -> Bool {
+  any at, named in ids {
+    named == id
+      and @total(:share(id)) == 0
+      and every earlier in ids[..at] { @total(:share(earlier)) != 0 }
+  }
 }
 
 pub spec fn picked(picks: [Pick], line: Text) -> Int {
