@@ -188,6 +188,7 @@ pub fn Portion.cancel(edit self, ids: [Text]) -> Int fails CancelError {
     @lines.get(line) is some(units) and units.may_go_below_zero(Set.of(ids), reduction)
   }
 
+  claim terminates
   claim if fails or ids.is_empty() { identical(self, old self) }
 
   // The refund is what the portion's net goes down by, and what those adjustments had added.

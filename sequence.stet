@@ -23,8 +23,16 @@ pub fn adjustments_in_order(runs: [Run]) -> Set<Text> {
 
   var ids = Set<Text>()
   while next_adjustment(replays, waiting) is some(id) {
+    decreases replays.sum(replay => replay.to_come.size)
+
     ids.add(id)
-    for edit replay in replays {
+    spec before = replays
+    for at, edit replay in replays {
+      invariant replays.size == before.size
+      invariant every later in at..replays.size { identical(replays[later], before[later]) }
+      invariant replays.sum(each => each.to_come.size)
+        == before.sum(each => each.to_come.size) - before[..at].count(each => each.is_at(id))
+
       [share, ..] = replay.to_come else continue
       if share.adjustment != id { continue }
       replay = Replay { net: replay.net + share.amount, to_come: replay.to_come[1..] }
@@ -37,6 +45,8 @@ pub fn adjustments_in_order(runs: [Run]) -> Set<Text> {
 
 // Returns none once every share has been applied.
 fn next_adjustment(replays: [Replay], waiting: Map<Text, Int>) -> Text? {
+  claim if result is some(id) { replays.any(replay => replay.is_at(id)) }
+
   first_cheapest = try replays.find_min_by(replay => replay.net)
   cheap = replays[first_cheapest]
   dear = replays[(first_cheapest - 1).floor_mod(replays.size)]
@@ -67,4 +77,8 @@ fn Replay.is_undone_short_of(self, other: Replay) -> Bool {
   charge.amount > 0
     and reduction.amount < 0
     and other.to_come.all(share => share.adjustment != reduction.adjustment)
+}
+
+spec fn Replay.is_at(self, adjustment: Text) -> Bool {
+  @to_come.size > 0 and @to_come[0].adjustment == adjustment
 }
