@@ -12,4 +12,4 @@ cd "$work/shop"
 stet add "$package" shop/apportion
 sed 's|^import apportion|import shop/apportion|' "$package/slow/relying.stet" > src/main.stet
 stet release
-[ "$(out/main)" = "refund 667" ]
+[ "$(out/main)" = "$(printf 'refund 667\nrefund -667')" ]

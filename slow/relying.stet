@@ -83,9 +83,32 @@ fn take_back(edit order: Portion, picks: [Pick]) -> Portion {
   order.split_off(picks)
 }
 
+fn give_back(edit order: Portion, ids: [Text]) -> Int {
+  claim terminates
+  claim if fails { identical(order, old order) }
+  claim (fails :no_share(_)) == any id in ids { (old order).total(:share(id)) == 0 }
+  claim if fails :below_zero(line, reduction) {
+    order.lines.get(line) is some(units) and units.may_go_below_zero(Set.of(ids), reduction)
+  }
+
+  claim if succeeds { result == (old order).net() - order.net() }
+  claim if succeeds { result == (old order).added_by(Set.of(ids)) }
+  claim if succeeds {
+    every line: Text {
+      every id: Text {
+        order.line_total(line, :share(id))
+          == if ids.has(id) { 0 } else { (old order).line_total(line, :share(id)) }
+      }
+    }
+  }
+
+  order.cancel(ids)
+}
+
 fn main() {
   lines = [Line { id: "mug", quantity: 3, value: :per_unit(1000) }]
   var (order, _) =
     price(lines, [Adjustment { id: "coupon", kind: :reduction, amount: :fixed(1000) }])
   Console.print("refund {take_back(edit order, [Pick { line: "mug", quantity: 1 }]).net()}")
+  Console.print("refund {give_back(edit order, ["coupon"])}")
 }
