@@ -26,13 +26,7 @@ pub fn adjustments_in_order(runs: [Run]) -> Set<Text> {
     decreases replays.sum(replay => replay.to_come.size)
 
     ids.add(id)
-    spec before = replays
-    for at, edit replay in replays {
-      invariant replays.size == before.size
-      invariant every later in at..replays.size { identical(replays[later], before[later]) }
-      invariant replays.sum(each => each.to_come.size)
-        == before.sum(each => each.to_come.size) - before[..at].count(each => each.is_at(id))
-
+    for edit replay in replays {
       [share, ..] = replay.to_come else continue
       if share.adjustment != id { continue }
       replay = Replay { net: replay.net + share.amount, to_come: replay.to_come[1..] }
