@@ -39,11 +39,12 @@ demo/main.stet is a longer example, with weights, saving and a piece that's spli
 |-|-|
 | `spread(lines, adjustments)` | Applies the adjustments in order. Returns the whole order as a `Portion`, and a Map from an adjustment's id to its unused part, for those that have one. |
 | `portion.split_off(picks)` | Removes those units, and returns them as another `Portion`. It fails if a line is unknown or has too few. |
+| `portion.cancel(ids)` | Removes the portion's shares of those adjustments, and returns the amount to refund. See Cancelling. |
 | `quantity()`, `value()`, `net()` | The units, their worth before the adjustments, and their worth after. |
 | `share_of(id)` | What an adjustment adds. It's negative for a reduction, and 0 for any id that has no share there. |
 | `portion.lines[id]` | One line's `Units`, which has those four calls too. |
 | `units.runs` | The units that are exactly alike: their `count`, and the `value`, `shares` and `net` of each. |
-| `json.encode(portion)`, `json.decode<Portion>(text)` | Saves a portion, and reads it back. Save the rest again after each split, since an older copy still has the units. |
+| `json.encode(portion)`, `json.decode<Portion>(text)` | Saves a portion, and reads it back. Save it again after each split or cancellation, since an older copy still has the units and their shares. |
 
 | An adjustment's | Is one of |
 |-|-|
@@ -80,6 +81,27 @@ An adjustment's `base` is the part of each line that it works on. One that would
 - **These limits are on a line as a whole.** Its share is dealt to its units like any other, to keep
   their nets even. So a voucher's odd cent may go to a unit that didn't get the shipping's.
 
+## Cancelling
+`refund = order.cancel(["ship"])` takes adjustments off a whole order, a piece or a rest, so that a later
+return doesn't refund them again. It returns what they had added, which is negative if the customer
+now owes more. The ids are a set, and are cancelled together.
+
+- **Nothing is worked out again.** A tax that was charged on cancelled shipping stays, and so does a
+  voucher for that shipping, unless it's cancelled too.
+- **Only this portion changes.** Pieces that were split off earlier keep their shares.
+- **Each line keeps its other shares.** If it loses one, the others are dealt to its units again to keep
+  them even, so odd cents may move from one of its units to another.
+
+| A `CancelError` | Means |
+|-|-|
+| `:no_share(id)` | The portion's `share_of(id)` is 0, as after a slip or on a second refund. It names the first such id. |
+| `:below_zero(line, reduction)` | That reduction had used up a charge that's being cancelled, as when a gift card paid for the shipping too. Without the charge it would take the line below zero, even if a later charge would bring it back up. Cancel both together, or settle it by hand. |
+
+A portion doesn't record the order of its adjustments, so `cancel` tells it from each line's units. If
+adjustments of under a cent a unit brought a line back to just what it was worth earlier, more than one
+order may fit. That can change how its units list their shares, and whether a line that's near zero is
+refused, but never a line's amounts.
+
 ## How it divides
 - **Among lines,** in proportion to the basis. By value means in proportion to the lines' bases.
   Odd cents go to the largest remainders, and then to the earlier lines.
@@ -96,17 +118,18 @@ An adjustment's `base` is the part of each line that it works on. One that would
   come back together in one call.
 
 Time and memory don't depend on quantities. A line has at most two runs, and one more for each
-adjustment that covers it, and each run lists its shares. Spreading ten adjustments over each of
-50,000 lines, with 25 billion units, takes about half a second and 380 MB, and half as long again if
-they all name bases. A line of many units grows with the square of its adjustments: it's saved in
-about 360 KB with 100, and 36 MB with 1,000.
+adjustment that covers it, and each run lists its shares. Spreading ten adjustments over each of 50,000
+lines, with 25 billion units, takes about half a second and 380 MB, and half as long again if they all
+name bases. Cancelling an adjustment on all of those lines takes about as long as spreading, and each
+call reads the whole portion, so cancel ids together. A line of many units grows with the square of its
+adjustments: it's saved in about 360 KB with 100, and 36 MB with 1,000.
 
 ## What's proved
-The claims are at the top of `spread` and `Portion.split_off`, and on the types `Run` and `Units`.
-rules.stet, bases.stet, division.stet and evenness.stet define their terms, and the lemmas are in
-proofs/. They assume std's own claims, and that memory doesn't run out. Your program needn't prove
-them. If its own claims rely on them, as slow/relying.stet's do, it proves them again, which takes a
-minute or two once.
+The claims are at the top of `spread`, `Portion.split_off` and `Portion.cancel`, and on the types `Run`
+and `Units`. rules.stet, bases.stet, division.stet, evenness.stet and units.stet define their terms,
+and the lemmas are in proofs/. They assume std's own claims, and that memory doesn't run out. Your
+program needn't prove them. If its own claims rely on them, as slow/relying.stet's do, it proves them
+again, which takes a minute or two once.
 
 Of `spread`, and each adjustment that it applies, whatever its base:
 - The whole order has each line's quantity and value, as they were given.
@@ -139,9 +162,18 @@ Of `split_off`, on any portion, even a piece or one that was read back:
 - Between them they have just the units that there were, each with the value and the shares that it had.
 - For each line, the piece's value, net and shares are less than a cent from their exact part.
 
-In any portion, no unit is below zero, and a line's units are at most a cent apart in value, in net and
-in each share. `quantity()`, `value()`, `net()` and `share_of(id)` add up the units correctly, whenever
-they return.
+Of `cancel`, on any portion:
+- The amount to refund is exactly the net before less the net after, and is what those adjustments had
+  added to the units.
+- Afterwards no line has a share of them. The portion has the same lines, and each has the quantity, the
+  value and the share of every other adjustment that it had.
+- It's refused with `:no_share` exactly when an id's share is 0, and names the first. It's otherwise
+  refused only for a line whose value, with no charges, doesn't cover the reductions that would stay.
+- If it's refused, or given no ids, it changes nothing. It always ends.
+
+In any portion, even after a cancellation, no unit is below zero, and a line's units are at most a cent
+apart in value, in net and in each share. `quantity()`, `value()`, `net()` and `share_of(id)` add up the
+units correctly, whenever they return.
 
 ## What's only tested
 - That a charge which every later adjustment leaves out changes no line's share of any other
@@ -151,8 +183,11 @@ they return.
 - Just where `:too_large` begins. It's proved not to refuse an order that would fit with no
   reductions and with each percentage taken of the whole order. That it refuses every order whose
   value with charges is too large, and accepts the others that have percentages, is tested.
-- That a whole portion's totals, and `share_of`, can't overflow. Arithmetic is checked at run time, so
-  a slip there would panic and not give a wrong amount.
+- That a whole portion's totals, `share_of` and `cancel` can't overflow. Arithmetic is checked at run
+  time, so a slip there would panic and not give a wrong amount.
+- That `cancel` finds the order of a line's adjustments, and so just when it's refused with
+  `:below_zero`. Its units and refusals are compared with the model's, for lines whose order isn't in
+  doubt. Also that it leaves the units of the other lines as they are, and never panics.
 - That a line's runs stay few, which lines a piece and the rest list, which line and count a refused
   split names, and the words of each refusal.
 - That a saved portion reads back the same.
