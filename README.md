@@ -136,7 +136,8 @@ Of `spread`, and each adjustment that it applies, whatever its base:
 - The shares and the unused part add up to the amount. For a percentage, that's of the sum of the
   bases in scope, rounded half up.
 - A reduction keeps to both of its limits on each line. In the end, a line is worth at least its share
-  of any one charge that all the later reductions leave out.
+  of any one charge that all the later reductions leave out. That's of the whole line: a piece or a rest
+  can fall short by an odd cent.
 - A part is unused only if a reduction has taken all that its limits allow from every line in scope,
   or a charge covers no units. Nothing else is reported as unused.
 - Each line's share is less than a cent from its exact share. That's in proportion to the basis, with
@@ -146,13 +147,13 @@ Of `spread`, and each adjustment that it applies, whatever its base:
 - No reduction raises a unit, no charge lowers one, and no unit outside the scope has a share.
 - No unit is below zero after any adjustment. Each lists just the shares that it has, once each and in
   order, and they add up from its value to its net.
-- It always ends, and never panics. A refusal names a fault that the order really has, so one with
-  none is accepted. (For `:too_large` that's only partly proved: see below.) An order with a repeated
-  id, an unknown line, a missing weight, a value without units, or a base that names what it may not,
-  is always refused.
-
-Of a line's base and limits: a charge that the base leaves out, and that no reduction is on, changes
-neither the base nor the most that a reduction may take.
+- A charge that a base leaves out changes neither that base nor a reduction's limits, given the line's
+  other shares, and if no reduction is on that charge.
+- An order is always refused if it has a repeated id, an unknown line, a missing weight, a value without
+  units, or a base that names what it may not.
+- A refusal names a fault that the order really has, so an order with none is accepted. For `:too_large`
+  that's only partly proved: see below.
+- It always ends, and never panics.
 
 Of `split_off`, on any portion, even a piece or one that was read back:
 - It takes just the quantities that were picked. It's refused exactly when a line is unknown or has
@@ -160,20 +161,23 @@ Of `split_off`, on any portion, even a piece or one that was read back:
 - The piece and the rest add back to what was split: in quantity, value, net and the share of every
   adjustment, both line by line and as a whole. That holds of each split, so it holds of any series.
 - Between them they have just the units that there were, each with the value and the shares that it had.
-- For each line, the piece's value, net and shares are less than a cent from their exact part.
+- For each line, the piece's value, net and shares are less than a cent from their exact part of the
+  portion that it's split from. A series of splits can drift further from the original order.
 
 Of `cancel`, on any portion:
 - The amount to refund is exactly the net before less the net after, and is what those adjustments had
   added to the units.
 - Afterwards no line has a share of them. The portion has the same lines, and each has the quantity, the
   value and the share of every other adjustment that it had.
-- It's refused with `:no_share` exactly when an id's share is 0, and names the first. It's otherwise
-  refused only for a line whose value, with no charges, doesn't cover the reductions that would stay.
+- It's refused with `:no_share` exactly when an id's share is 0, and names the first.
+- Otherwise it's accepted if each line's value alone covers the reductions that would stay. If one's
+  doesn't, it isn't proved that `cancel` is right to accept or to refuse: see below.
 - If it's refused, or given no ids, it changes nothing. It always ends.
 
-In any portion, even after a cancellation, no unit is below zero, and a line's units are at most a cent
-apart in value, in net and in each share. `quantity()`, `value()`, `net()` and `share_of(id)` add up the
-units correctly, whenever they return.
+Of any portion, even after a cancellation:
+- No unit's net is below zero.
+- A line's units are at most a cent apart in value, in net and in each share.
+- `quantity()`, `value()`, `net()` and `share_of(id)` add up the units correctly, whenever they return.
 
 ## What's only tested
 - That a charge which every later adjustment leaves out changes no line's share of any other
@@ -185,9 +189,11 @@ units correctly, whenever they return.
   value with charges is too large, and accepts the others that have percentages, is tested.
 - That a whole portion's totals, `share_of` and `cancel` can't overflow. Arithmetic is checked at run
   time, so a slip there would panic and not give a wrong amount.
-- That `cancel` finds the order of a line's adjustments, and so just when it's refused with
-  `:below_zero`. Its units and refusals are compared with the model's, for lines whose order isn't in
-  doubt. Also that it leaves the units of the other lines as they are, and never panics.
+- That `cancel` is refused with `:below_zero` just when a reduction would take a line below zero, at its
+  place in the order of the adjustments. The test skips a line that has a share of under a cent a unit
+  and came back to an earlier worth. On such a line `cancel` can wrongly accept or refuse, even if only
+  one order fits its units. REVIEWS.md has examples.
+- That `cancel` leaves the units of the other lines as they are, and never panics.
 - That a line's runs stay few, which lines a piece and the rest list, which line and count a refused
   split names, and the words of each refusal.
 - That a saved portion reads back the same.
