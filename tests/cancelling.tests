@@ -106,6 +106,46 @@ test "an adjustment that went unused, or is only on another piece, is refused" {
   expect order.cancel(["wrap"]) fails :no_share("wrap")
 }
 
+fn book_and_sample() -> Portion {
+  order_of(
+    [line("book", 1, 50_00), line("sample", 1, 0)],
+    [Adjustment { ..charge("ship", 6_00), basis: :count }, reduction("gift", 5_00)],
+  )
+}
+
+test "a gift card that fell on a free sample's shipping doesn't block the refund" {
+  var order = book_and_sample()
+  expect order.cancel(["ship"]) == 5_73
+  expect nets(order) == [45_27, 0] and order.lines["book"].share_of("gift") == -4_73
+  expect order.lines["sample"].runs.all(run => run.shares.is_empty())
+}
+
+test "shipping that a gift card paid for can be cancelled" {
+  var order = order_of([line("book", 1, 20_00)], [charge("ship", 5_00), reduction("gift", 25_00)])
+  expect order.cancel(["ship"]) == 0
+  expect order.net() == 0 and order.share_of("gift") == -20_00
+}
+
+// The five teas that are left are worth 8.33, and have 8.34 of "free".
+test "an odd cent on free goods doesn't block the shipping refund after a return" {
+  free = Adjustment {
+    id: "free",
+    kind: :reduction,
+    amount: :percent(100),
+    scope: :only(["tea"]),
+    base: :leaving_out(["ship"]),
+  }
+
+  var order = order_of(
+    [line("book", 1, 20_00), Line { id: "tea", quantity: 6, value: :total(10_00) }],
+    [Adjustment { ..charge("ship", 4_95), basis: :count }, free],
+  )
+
+  expect order.split_off(one("tea")).net() == 71
+  expect order.cancel(["ship"]) == 4_24
+  expect order.net() == 20_00
+}
+
 test "a charge that a reduction has used up can only be cancelled along with it" {
   ship = Adjustment { ..charge("ship", 6_00), basis: :count }
   gift = Adjustment { ..reduction("gift", 12_00), scope: :only(["book"]) }
