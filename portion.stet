@@ -180,6 +180,9 @@ fn Portion.counts_to_take(self, picks: [Pick]) -> Map<Text, Quantity> fails Spli
 // negative if more is now owed. Nothing is worked out again, so each line keeps its other shares.
 // It's refused if one of those would then take a line below zero.
 pub fn Portion.cancel(edit self, ids: [Text]) -> Int fails CancelError {
+  // Whatever the portion has a share of can be cancelled.
+  claim succeeds == every id in ids { (old self).total(:share(id)) != 0 }
+
   // It's refused for the first id that has no share, and otherwise only for a line whose value
   // doesn't cover the reductions that would stay.
   claim (fails :no_share(_)) == any id in ids { (old self).total(:share(id)) == 0 }
