@@ -1,11 +1,7 @@
 # Notes
 
 ## Open questions about the spec
-1. What should cancelling a charge do when a reduction has used that charge up? Say a gift card paid
-   for a book and its shipping. Taking the shipping away would leave the book below zero, against
-   rule 1, and shrinking the gift card is against rule 10. For now it's refused, naming the line and
-   the reduction, and the caller may cancel both together.
-2. May the saved text record the order of the adjustments? A cancellation has to tell it from a
+1. May the saved text record the order of the adjustments? A cancellation has to tell it from a
    line's units. It can, unless adjustments of under a cent a unit brought the line back to just
    what it was worth earlier, when two orders may be saved alike. Then it takes an order that keeps
    each unit's own, judges rule 1 by that, and lists the shares in it. No line's amounts depend on it.
@@ -19,7 +15,7 @@ about the order as it's spread, since a cancellation works nothing out again.
 3. Every cent of an adjustment is either on a unit or reported as unused, and none is unused while
    the lines in scope could still bear it.
 4. However the whole is split up, the pieces add back to every line and every adjustment exactly,
-   counting what cancellations have refunded.
+   counting what cancellations have refunded and released.
 5. A split takes just the units that were asked for. No unit is split off twice, and a split that's
    refused changes nothing.
 6. For each adjustment, each line's share and each unit's is less than a cent from its exact share,
@@ -29,8 +25,11 @@ about the order as it's spread, since a cancellation works nothing out again.
    and no other's unused part. They're the same as if it weren't in the list.
 8. A reduction never takes more from a line than its base, and never uses up a charge that it leaves
    out: it doesn't take the line's worth below the sum of what's left of those charges.
-9. A cancellation's amount to refund is exactly the portion's net before, less its net after.
-10. A cancellation changes no line's quantity, its value, or its share of any other adjustment.
+9. A cancellation's amount to refund is exactly the portion's net before, less its net after. With
+   what's released, it adds up to exactly what the cancelled adjustments had added.
+10. A cancellation changes no line's quantity, its value, or its share of another charge. It cuts a
+    reduction only as far as keeps the line from going below zero at that reduction's place in the
+    order, and moves nothing to another line.
 11. A cancellation that's refused changes nothing.
 
 ## Other rules
@@ -72,8 +71,8 @@ about the order as it's spread, since a cancellation works nothing out again.
 - The ids to cancel are a set, and are cancelled together. Afterwards that portion has no share of
   them, and pieces that were split off earlier keep theirs.
 - A cancellation is refused for the first id whose `share_of` is 0, even if the order has that
-  adjustment, as when it went unused or is only on other pieces. That comes before any other refusal.
-- A cancellation is refused if, without those adjustments, a reduction would take a line below zero.
-  That's judged on the line as a whole, and the refusal names the first such line and its reduction.
+  adjustment, as when it went unused or is only on other pieces. Nothing else is refused.
+- What a reduction has released is gone from the portion. A later cancellation that makes room for it
+  doesn't bring it back, so cancelling ids one at a time can release more than cancelling them together.
 - A line that loses a share has its other shares dealt to its units again, so that they stay even
   (rule 6). Odd cents may move between its units. The other lines are left just as they are.

@@ -39,7 +39,7 @@ demo/main.stet is a longer example, with weights, saving and a piece that's spli
 |-|-|
 | `spread(lines, adjustments)` | Applies the adjustments in order. Returns the whole order as a `Portion`, and a Map from an adjustment's id to its unused part, for those that have one. |
 | `portion.split_off(picks)` | Removes those units, and returns them as another `Portion`. It fails if a line is unknown or has too few. |
-| `portion.cancel(ids)` | Removes the portion's shares of those adjustments, and returns the amount to refund. See Cancelling. |
+| `portion.cancel(ids)` | Removes the portion's shares of those adjustments, and returns the amount to refund and what was released. See Cancelling. |
 | `quantity()`, `value()`, `net()` | The units, their worth before the adjustments, and their worth after. |
 | `share_of(id)` | What an adjustment adds. It's negative for a reduction, and 0 for any id that has no share there. |
 | `portion.lines[id]` | One line's `Units`, which has those four calls too. |
@@ -82,25 +82,29 @@ An adjustment's `base` is the part of each line that it works on. One that would
   their nets even. So a voucher's odd cent may go to a unit that didn't get the shipping's.
 
 ## Cancelling
-`refund = order.cancel(["ship"])` takes adjustments off a whole order, a piece or a rest, so that a later
-return doesn't refund them again. It returns what they had added, which is negative if the customer
-now owes more. The ids are a set, and are cancelled together.
+`(refund, released) = order.cancel(["ship"])` takes adjustments off a whole order, a piece or a rest, so
+that a later return doesn't refund them again. The ids are a set, and are cancelled together. `refund` is
+what the portion's net goes down by, and is negative if the customer now owes more. `released` is a Map
+from a reduction's id to the part that it can no longer take, for those that have one, so that you can
+put it back on a gift card. Together they're what the cancelled adjustments had added.
 
 - **Nothing is worked out again.** A tax that was charged on cancelled shipping stays, and so does a
   voucher for that shipping, unless it's cancelled too.
+- **A reduction releases what would take a line below zero.** On each line as a whole, the adjustments
+  that stay count in the order in which they were given. A reduction is cut to just what takes the line
+  to zero, even if a later charge would bring it back up, and nothing moves to another line. So if a gift
+  card paid for a book and its 5.00 of shipping, cancelling that refunds 0.00 and releases 5.00.
 - **Only this portion changes.** Pieces that were split off earlier keep their shares.
-- **Each line keeps its other shares.** If it loses one, the others are dealt to its units again to keep
-  them even, so odd cents may move from one of its units to another.
+- **No other share changes.** If a line loses one, the others are dealt to its units again to keep them
+  even, so odd cents may move from one of its units to another.
 
-| A `CancelError` | Means |
-|-|-|
-| `:no_share(id)` | The portion's `share_of(id)` is 0, as after a slip or on a second refund. It names the first such id. |
-| `:below_zero(line, reduction)` | That reduction had used up a charge that's being cancelled, as when a gift card paid for the shipping too. Without the charge it would take the line below zero, even if a later charge would bring it back up. Cancel both together, or settle it by hand. |
+It fails with `:no_share(id)` if the portion's `share_of(id)` is 0, as after a slip, on a second refund, or
+once all of a reduction has been released. That names the first such id, and nothing changes.
 
 A portion doesn't record the order of its adjustments, so `cancel` tells it from each line's units. If
 adjustments of under a cent a unit brought a line back to just what it was worth earlier, more than one
-order may fit. That can change how its units list their shares, and whether a line that's near zero is
-refused, but never a line's amounts.
+order may fit. That can change how its units list their shares, and what a line that's near zero
+releases.
 
 ## How it divides
 - **Among lines,** in proportion to the basis. By value means in proportion to the lines' bases.
@@ -165,13 +169,12 @@ Of `split_off`, on any portion, even a piece or one that was read back:
   portion that it's split from. A series of splits can drift further from the original order.
 
 Of `cancel`, on any portion:
-- The amount to refund is exactly the net before less the net after, and is what those adjustments had
-  added to the units.
+- The amount to refund is exactly the net before less the net after. With what's released, it's what
+  those adjustments had added to the units.
 - Afterwards no line has a share of them. The portion has the same lines, and each has the quantity, the
-  value and the share of every other adjustment that it had.
-- It's refused with `:no_share` exactly when an id's share is 0, and names the first.
-- Otherwise it's accepted if each line's value alone covers the reductions that would stay. If one's
-  doesn't, it isn't proved that `cancel` is right to accept or to refuse: see below.
+  value and the share of every other charge that it had. No reduction grows, or turns into a charge.
+- What's reported as released is just what each reduction no longer takes, and is never 0.
+- It's refused exactly when an id's share is 0, and names the first.
 - If it's refused, or given no ids, it changes nothing. It always ends.
 
 Of any portion, even after a cancellation:
@@ -189,10 +192,9 @@ Of any portion, even after a cancellation:
   value with charges is too large, and accepts the others that have percentages, is tested.
 - That a whole portion's totals, `share_of` and `cancel` can't overflow. Arithmetic is checked at run
   time, so a slip there would panic and not give a wrong amount.
-- That `cancel` is refused with `:below_zero` just when a reduction would take a line below zero, at its
-  place in the order of the adjustments. The test skips a line that has a share of under a cent a unit
-  and came back to an earlier worth. On such a line `cancel` can wrongly accept or refuse, even if only
-  one order fits its units. REVIEWS.md has examples.
+- That `cancel` cuts a reduction just as far as it has to, at its place in the order of the adjustments.
+  The test skips a line that has a share of under a cent a unit and came back to an earlier worth. On
+  such a line `cancel` can misjudge the order. REVIEWS.md has examples.
 - That `cancel` leaves the units of the other lines as they are, and never panics.
 - That a line's runs stay few, which lines a piece and the rest list, which line and count a refused
   split names, and the words of each refusal.

@@ -1,7 +1,7 @@
 // An order whose adjustments have been spread, or any piece of one.
 
 import ./amounts { Amount, Quantity }
-import ./units { Figure, Run, SavedRun, Units, refunds_add_up }
+import ./units { Figure, Run, SavedRun, Units }
 
 // The units of each line, by the line's id.
 pub type Portion { pub readonly lines: Map<Text, Units> }
@@ -21,14 +21,12 @@ pub SplitError is Shown {
   }
 }
 
-pub type CancelError = no_share(Text) | below_zero(line: Text, reduction: Text)
+pub type CancelError = no_share(Text)
 
 pub CancelError is Shown {
   fn text(self) -> Text {
     match self {
       :no_share(adjustment) => "there's no share of '{adjustment}' to cancel"
-      :below_zero(line, reduction) =>
-        "cancelling would leave '{reduction}' taking line '{line}' below zero"
     }
   }
 }
@@ -176,84 +174,57 @@ fn Portion.counts_to_take(self, picks: [Pick]) -> Map<Text, Quantity> fails Spli
   counts
 }
 
-// Removes the portion's shares of these adjustments, and returns the amount to refund, which is
-// negative if more is now owed. Nothing is worked out again, so each line keeps its other shares.
-// It's refused if one of those would then take a line below zero.
-pub fn Portion.cancel(edit self, ids: [Text]) -> Int fails CancelError {
-  // Whatever the portion has a share of can be cancelled.
+// Removes the portion's shares of these adjustments. Nothing is worked out again, so each line
+// keeps its other shares, except that a reduction releases what would now take a line below zero.
+// Returns the amount to refund, which is negative if more is now owed, and what was released of
+// each reduction that released any, by its id.
+pub fn Portion.cancel(edit self, ids: [Text]) -> (Int, Map<Text, Amount>) fails CancelError {
+  // Whatever the portion has a share of can be cancelled. A refusal names the first id that has
+  // none.
   claim succeeds == every id in ids { (old self).total(:share(id)) != 0 }
-
-  // It's refused for the first id that has no share, and otherwise only for a line whose value
-  // doesn't cover the reductions that would stay.
-  claim (fails :no_share(_)) == any id in ids { (old self).total(:share(id)) == 0 }
   claim if fails :no_share(id) { @is_first_without_share(ids, id) }
-  claim if fails :below_zero(line, reduction) {
-    @lines.get(line) is some(units) and units.may_go_below_zero(Set.of(ids), reduction)
-  }
-
   claim terminates
   claim if fails or ids.is_empty() { identical(self, old self) }
 
-  // The refund is what the portion's net goes down by, and what those adjustments had added.
-  claim if succeeds { result == (old self).total(:net) - @total(:net) }
-  claim if succeeds { result == (old self).added_by(Set.of(ids)) }
-
-  // Each line has no share of them, and keeps its quantity, its value and every other share.
-  claim @lines.keys() == (old @lines).keys()
+  // The refund is what the portion's net goes down by. With what's released, it's what those
+  // adjustments had added.
+  claim if succeeds { result.0 == (old self).total(:net) - @total(:net) }
   claim if succeeds {
-    every line: Text {
-      @line_total(line, :quantity) == (old self).line_total(line, :quantity)
-        and @line_total(line, :value) == (old self).line_total(line, :value)
+    result.0 + result.1.values().sum() == (old self).added_by(Set.of(ids))
+  }
+
+  // What's reported as released is just what each of the others no longer takes.
+  claim if succeeds {
+    every id: Text {
+      (result.1.get(id) else 0)
+        == if ids.has(id) { 0 } else { @total(:share(id)) - (old self).total(:share(id)) }
     }
   }
 
   claim if succeeds {
-    every line: Text {
-      every id: Text {
-        @line_total(line, :share(id))
-          == if ids.has(id) { 0 } else { (old self).line_total(line, :share(id)) }
-      }
+    every _, cents in result.1 { cents > 0 }
+  }
+
+  // Each line has no share of them, and keeps its quantity, its value and every other charge.
+  claim @lines.keys() == (old @lines).keys()
+  claim if succeeds {
+    every at in 0..@lines.size {
+      @lines.value_at(at).is_without((old @lines).value_at(at), Set.of(ids))
     }
   }
 
   if @first_without_share(ids) is some(id) { fail :no_share(id) }
 
-  // No line is replaced until all of them have been accepted.
   cancelled = Set.of(ids)
-  var changes = List<Units?>()
-  for at in 0..@lines.size {
-    invariant changes.size == at
-    invariant every done, change in changes {
-      was = @lines.value_at(done)
-      (change else was).is_without(was, cancelled) and (change is none or not ids.is_empty())
-    }
-
-    units = @lines.value_at(at)
-    if units.lists_any(cancelled) {
-      left = units.without(cancelled) catch e { fail :below_zero(@lines.key_at(at), e.reduction) }
-      changes.push(left)
-    } else {
-      changes.push(none)
-    }
-  }
-
   net_before = @net()
-  for at, change in take changes {
-    invariant @lines.keys() == (old @lines).keys()
-    invariant not ids.is_empty() or identical(self, old self)
-    invariant every done in 0..at {
-      @lines.value_at(done).is_without((old @lines).value_at(done), cancelled)
+  var released = Map<Text, Amount>()
+  for at in 0..@lines.size {
+    if @lines.value_at(at).lists_any(cancelled) {
+      @lines.value_at(at) = @lines.value_at(at).without(cancelled, edit released)
     }
-
-    invariant every later in at..@lines.size {
-      @lines.value_at(later) == (old @lines).value_at(later)
-    }
-
-    if take change is some(units) { @lines.value_at(at) = units }
   }
 
-  proof refunds_add_up(@lines.values(), (old @lines).values(), cancelled)
-  net_before - @net()
+  (net_before - @net(), released)
 }
 
 // Adds up every adjustment in one pass, since there may be as many ids as lines.

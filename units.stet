@@ -283,39 +283,20 @@ internal fn Units.lists_any(self, ids: Set<Text>) -> Bool {
   @runs.any(run => run.shares.any(share => ids.has(share.adjustment)))
 }
 
-internal data BelowZero { reduction: Text }
-
-// Returns the units with no share of these adjustments. The line's other shares are dealt again,
-// since just dropping some from each unit would leave the units uneven, or some below zero.
-internal fn Units.without(self, ids: Set<Text>) -> Units fails BelowZero {
-  claim if succeeds { result.is_without(self, ids) }
-  claim if fails problem { @may_go_below_zero(ids, problem.reduction) }
+// Returns the units with no share of these adjustments, and adds what each reduction can no longer
+// take to `released`. The line's other shares are dealt again, since just dropping some from each
+// unit would leave the units uneven, or some below zero.
+internal fn Units.without(self, ids: Set<Text>, edit released: Map<Text, Amount>) -> Units {
+  claim result.is_without(self, ids)
 
   var shares = Map.of_pairs(sequence.adjustments_in_order(@runs).map(id => (copy id, 0)))
-  prove every _, total in shares { total == 0 }
-  prove kept_sum(shares.entry_list(), ids) == 0 and kept_reductions(shares.entry_list(), ids) == 0
   @add_shares(edit shares)
-  proof kept_and_cancelled_add_up(@runs, ids)
-  prove kept_sum(shares.entry_list(), ids) == @total(:net) - @total(:value) - @added_by(ids)
   var units = Units.new(@quantity(), @value())
-  for at in 0..shares.size {
-    invariant units.total(:quantity) == @total(:quantity) and units.total(:value) == @total(:value)
-    invariant units.total(:net) == @total(:value) + kept_sum(shares.entry_list()[..at], ids)
-    invariant every id: Text {
-      units.total(:share(id))
-        == if shares.position(id) is some(place) and place < at and not ids.has(id) {
-          @total(:share(id))
-        } else {
-          0
-        }
-    }
-
-    id = shares.key_at(at)
-    amount = shares.value_at(at)
+  for id, share in shares {
     if ids.has(id) { continue }
-    proof reductions_are_the_least(shares.entry_list(), at + 1, ids)
-    if units.net() + amount < 0 { fail BelowZero { reduction: id } }
-    units.adjust(id, amount)
+    kept = max(share, -units.net())
+    if kept > share { released.get_or_insert(id, 0) += kept - share }
+    units.adjust(id, kept)
   }
 
   units
@@ -452,26 +433,16 @@ pub spec fn sum_for_any(shares: [Share], ids: Set<Text>) -> Int {
   shares.sum(share => if ids.has(share.adjustment) { share.amount } else { 0 })
 }
 
-// Whether these are the units of `was`, with no share of these adjustments and the same of all
-// else.
+// Whether these are the units of `was`, with no share of these adjustments. They have the same of
+// every other charge, and no more of any reduction.
 pub spec fn Units.is_without(self, was: Units, ids: Set<Text>) -> Bool {
   @total(:quantity) == was.total(:quantity)
     and @total(:value) == was.total(:value)
-    and @total(:net) == was.total(:net) - was.added_by(ids)
     and every id: Text {
-      @total(:share(id)) == if ids.has(id) { 0 } else { was.total(:share(id)) }
+      share = @total(:share(id))
+      had = was.total(:share(id))
+      if ids.has(id) { share == 0 } else { had <= share <= max(had, 0) }
     }
-}
-
-// The reduction is one of those that would stay, and together they come to more than the value.
-pub spec fn Units.may_go_below_zero(self, ids: Set<Text>, reduction: Text) -> Bool {
-  not ids.has(reduction)
-    and @total(:share(reduction)) < 0
-    and @total(:value) + @runs.sum(run => run.count * reductions_but(run.shares, ids)) < 0
-}
-
-pub spec fn reductions_but(shares: [Share], ids: Set<Text>) -> Int {
-  shares.sum(share => if ids.has(share.adjustment) { 0 } else { min(share.amount, 0) })
 }
 
 // A saved unit's value with all of its charges.

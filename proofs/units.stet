@@ -299,17 +299,11 @@ spec fn has_added(
     (totals.get(id) else 0)
       == (was.get(id) else 0) + total_of(runs, :share(id)) + count * sum_for(shares, id)
   })
-    and (every ids: Set<Text> {
+    and every ids: Set<Text> {
       kept_sum(totals.entry_list(), ids)
         == kept_sum(was.entry_list(), ids)
           + runs.sum(run => run.count * shares_but(run.shares, ids))
           + count * shares_but(shares, ids)
-    })
-    and every ids: Set<Text> {
-      kept_reductions(totals.entry_list(), ids)
-        >= kept_reductions(was.entry_list(), ids)
-          + runs.sum(run => run.count * reductions_but(run.shares, ids))
-          + count * reductions_but(shares, ids)
     }
 }
 
@@ -319,10 +313,6 @@ spec fn shares_but(shares: [Share], ids: Set<Text>) -> Int {
 
 spec fn kept_sum(totals: [MapEntry<Text, Int>], ids: Set<Text>) -> Int {
   totals.sum(total => if ids.has(total.key) { 0 } else { total.value })
-}
-
-spec fn kept_reductions(totals: [MapEntry<Text, Int>], ids: Set<Text>) -> Int {
-  totals.sum(total => if ids.has(total.key) { 0 } else { min(total.value, 0) })
 }
 
 proof fn unlisted_have_no_share(runs: [Run], ids: Set<Text>) {
@@ -343,27 +333,5 @@ proof fn kept_and_cancelled_add_up(runs: [Run], ids: Set<Text>) {
   if runs.last() is some(run) {
     kept_and_cancelled_add_up(runs[..runs.size - 1], ids)
     prove shares_but(run.shares, ids) + sum_for_any(run.shares, ids) == run.net - run.value
-  }
-}
-
-// Partway through its shares, a line is worth no less than with all of its reductions and no
-// charge.
-proof fn reductions_are_the_least(totals: [MapEntry<Text, Int>], done: Int, ids: Set<Text>) {
-  require 0 <= done <= totals.size
-  claim kept_reductions(totals, ids) <= kept_sum(totals[..done], ids)
-
-  if totals.size > 0 {
-    reductions_are_the_least(totals[..totals.size - 1], min(done, totals.size - 1), ids)
-  }
-}
-
-pub proof fn refunds_add_up(lines: [Units], before: [Units], ids: Set<Text>) {
-  require lines.size == before.size
-  require every at, line in lines { line.is_without(before[at], ids) }
-  claim lines.sum(line => line.total(:net))
-    == before.sum(line => line.total(:net)) - before.sum(line => line.added_by(ids))
-
-  if lines.size > 0 {
-    refunds_add_up(lines[..lines.size - 1], before[..before.size - 1], ids)
   }
 }

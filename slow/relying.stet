@@ -83,22 +83,25 @@ fn take_back(edit order: Portion, picks: [Pick]) -> Portion {
   order.split_off(picks)
 }
 
-fn give_back(edit order: Portion, ids: [Text]) -> Int {
+fn give_back(edit order: Portion, ids: [Text]) -> (Int, Map<Text, Amount>) {
   claim terminates
   claim if fails { identical(order, old order) }
-  claim (fails :no_share(_)) == any id in ids { (old order).total(:share(id)) == 0 }
-  claim if fails :below_zero(line, reduction) {
-    order.lines.get(line) is some(units) and units.may_go_below_zero(Set.of(ids), reduction)
+  claim fails == any id in ids { (old order).total(:share(id)) == 0 }
+  claim if succeeds { result.0 == (old order).net() - order.net() }
+  claim if succeeds {
+    result.0 + result.1.values().sum() == (old order).added_by(Set.of(ids))
   }
 
-  claim if succeeds { result == (old order).net() - order.net() }
-  claim if succeeds { result == (old order).added_by(Set.of(ids)) }
   claim if succeeds {
-    every line: Text {
-      every id: Text {
-        order.line_total(line, :share(id))
-          == if ids.has(id) { 0 } else { (old order).line_total(line, :share(id)) }
-      }
+    every id: Text {
+      (result.1.get(id) else 0)
+        == if ids.has(id) { 0 } else { order.total(:share(id)) - (old order).total(:share(id)) }
+    }
+  }
+
+  claim if succeeds {
+    every at in 0..order.lines.size {
+      order.lines.value_at(at).is_without((old order).lines.value_at(at), Set.of(ids))
     }
   }
 
@@ -110,5 +113,5 @@ fn main() {
   var (order, _) =
     price(lines, [Adjustment { id: "coupon", kind: :reduction, amount: :fixed(1000) }])
   Console.print("refund {take_back(edit order, [Pick { line: "mug", quantity: 1 }]).net()}")
-  Console.print("refund {give_back(edit order, ["coupon"])}")
+  Console.print("refund {give_back(edit order, ["coupon"]).0}")
 }

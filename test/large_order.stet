@@ -60,7 +60,7 @@ fn run_through(lines: [Line], adjustments: [Adjustment]) {
     if rest.lines[line.id].share_of("own {at}") != 0 { ids.push("own {at}") }
   }
 
-  refunded += rest.cancel(ids)
+  refunded += rest.cancel(ids).0
   if refunded + rest.net() != order.net() { panic("the refund doesn't add back to the order") }
   Console.print("cancelled {ids.size} adjustments by {Clock.monotonic() - start}")
 }

@@ -23,6 +23,13 @@ fn one(id: Str) -> List<Pick> { [Pick { line: id, quantity: 1 }] }
 
 fn nets(portion: Portion) -> List<Int> { portion.lines.map((_, units) => Int(units.net())) }
 
+// A refund, with nothing released.
+fn just(refund: Int) -> (Int, Map<Text, Amount>) { (refund, Map()) }
+
+fn releasing(refund: Int, released: [(Text, Amount)]) -> (Int, Map<Text, Amount>) {
+  (refund, Map.of_pairs(copy released))
+}
+
 fn book_and_toys() -> Portion {
   order_of(
     [line("book", 1, 20_00), line("toy", 2, 15_00)],
@@ -32,7 +39,7 @@ fn book_and_toys() -> Portion {
 
 test "a late delivery's shipping is refunded, and a later return doesn't refund it again" {
   var order = book_and_toys()
-  expect order.cancel(["ship"]) == 9_00
+  expect order.cancel(["ship"]) == just(9_00)
   expect order.net() == 50_00 and order.share_of("ship") == 0
   var saved = read_back(order)
   expect saved.split_off(one("toy")).net() == 15_00
@@ -43,9 +50,9 @@ test "after a return, the rest and the piece each refund their own share" {
   var piece = order.split_off(one("toy"))
   expect piece.net() == 18_00
   var rest = read_back(order)
-  expect rest.cancel(["ship"]) == 6_00 and rest.net() == 35_00
+  expect rest.cancel(["ship"]) == just(6_00) and rest.net() == 35_00
   expect piece.share_of("ship") == 3_00
-  expect piece.cancel(["ship"]) == 3_00
+  expect piece.cancel(["ship"]) == just(3_00)
 }
 
 test "an exemption cancels one of two taxes" {
@@ -58,20 +65,20 @@ test "an exemption cancels one of two taxes" {
 
   pst = Adjustment { ..gst, id: "pst", amount: :percent(7) }
   var order = order_of([line("coat", 1, 100_00)], [gst, pst])
-  expect order.cancel(["pst"]) == 7_00 and order.net() == 105_00
+  expect order.cancel(["pst"]) == just(7_00) and order.net() == 105_00
 }
 
 test "the tax on cancelled shipping stays" {
   tax = Adjustment { id: "tax", kind: :charge, amount: :percent(10) }
   var order = order_of([line("desk", 1, 200_00)], [charge("ship", 10_00), tax])
   expect order.share_of("tax") == 21_00
-  expect order.cancel(["ship"]) == 10_00
+  expect order.cancel(["ship"]) == just(10_00)
   expect order.share_of("tax") == 21_00 and order.net() == 221_00
 }
 
 test "a voided coupon is a negative refund" {
   var order = order_of([line("mug", 3, 10_00)], [reduction("coupon", 6_00)])
-  expect order.cancel(["coupon"]) == -6_00 and order.net() == 30_00
+  expect order.cancel(["coupon"]) == just(-6_00) and order.net() == 30_00
   expect order.split_off(one("mug")).net() == 10_00
 }
 
@@ -84,16 +91,16 @@ test "shipping can be cancelled with its voucher, or without" {
   ship = Adjustment { ..charge("ship", 8_00), basis: :weight }
   member = Adjustment { id: "member", kind: :reduction, amount: :percent(50), base: :on("ship") }
   var both = order_of(lines, [ship, member]), alone = order_of(lines, [ship, member])
-  expect both.cancel(["ship", "member", "ship"]) == 4_00 and nets(both) == [40_00, 10_00]
-  expect alone.cancel(["ship"]) == 8_00 and nets(alone) == [39_00, 7_00]
+  expect both.cancel(["ship", "member", "ship"]) == just(4_00) and nets(both) == [40_00, 10_00]
+  expect alone.cancel(["ship"]) == just(8_00) and nets(alone) == [39_00, 7_00]
 }
 
 test "a slip or a second refund is refused, and no ids change nothing" {
   var order = book_and_toys()
   expect order.cancel(["ship", "shiping", "tax"]) fails :no_share("shiping")
   expect order.net() == 59_00 and order == book_and_toys()
-  expect order.cancel([]) == 0 and order == book_and_toys()
-  expect order.cancel(["ship"]) == 9_00
+  expect order.cancel([]) == just(0) and order == book_and_toys()
+  expect order.cancel(["ship"]) == just(9_00)
   expect order.cancel(["ship"]) fails :no_share("ship")
 }
 
@@ -114,16 +121,52 @@ fn book_and_sample() -> Portion {
 }
 
 test "a gift card that fell on a free sample's shipping doesn't block the refund" {
-  var order = book_and_sample()
-  expect order.cancel(["ship"]) == 5_73
+  first_saved = `{"book":[{"count":1,"value":5000,"shares":[{"adjustment":"ship","amount":300},`
+    + `{"adjustment":"gift","amount":-473}]}],"sample":[{"count":1,"value":0,"shares":[`
+    + `{"adjustment":"ship","amount":300},{"adjustment":"gift","amount":-27}]}]}`
+  var order = each(book_and_sample(), json.decode<Portion>(first_saved))
+  expect order.cancel(["ship"]) == releasing(5_73, [("gift", 27)])
   expect nets(order) == [45_27, 0] and order.lines["book"].share_of("gift") == -4_73
   expect order.lines["sample"].runs.all(run => run.shares.is_empty())
 }
 
 test "shipping that a gift card paid for can be cancelled" {
   var order = order_of([line("book", 1, 20_00)], [charge("ship", 5_00), reduction("gift", 25_00)])
-  expect order.cancel(["ship"]) == 0
+  expect order.cancel(["ship"]) == releasing(0, [("gift", 5_00)])
   expect order.net() == 0 and order.share_of("gift") == -20_00
+}
+
+test "each reduction releases what it can no longer take at its own place in the order" {
+  var order = order_of(
+    [line("book", 1, 20_00)],
+    [
+      charge("ship", 5_00),
+      reduction("coupon", 22_00),
+      reduction("gift", 2_00),
+      charge("fee", 1_00),
+    ],
+  )
+
+  expect order.cancel(["ship"]) == releasing(1_00, [("coupon", 2_00), ("gift", 2_00)])
+  expect order.net() == 1_00
+  expect order.cancel(["gift"]) fails :no_share("gift")
+}
+
+test "what a reduction releases is added up over the lines, and doesn't move to another" {
+  var order = order_of(
+    [line("pin", 1, 0), line("book", 1, 91_00), line("pen", 1, 0)],
+    [Adjustment { ..charge("ship", 9_00), basis: :count }, reduction("gift", 10_00)],
+  )
+
+  expect order.cancel(["ship"]) == releasing(8_40, [("gift", 60)])
+  expect nets(order) == [0, 81_60, 0]
+}
+
+test "what was released isn't taken again when a later cancellation makes room" {
+  adjustments = [charge("ship", 5_00), reduction("coupon", 10_00), reduction("gift", 15_00)]
+  var order = order_of([line("book", 1, 20_00)], adjustments)
+  expect order.cancel(["ship"]) == releasing(0, [("gift", 5_00)])
+  expect order.cancel(["coupon"]) == just(-10_00) and order.share_of("gift") == -10_00
 }
 
 // The five teas that are left are worth 8.33, and have 8.34 of "free".
@@ -142,26 +185,26 @@ test "an odd cent on free goods doesn't block the shipping refund after a return
   )
 
   expect order.split_off(one("tea")).net() == 71
-  expect order.cancel(["ship"]) == 4_24
+  expect order.cancel(["ship"]) == releasing(4_24, [("free", 1)])
   expect order.net() == 20_00
 }
 
-test "a charge that a reduction has used up can only be cancelled along with it" {
+test "a charge that a reduction has used up can be cancelled alone, or along with it" {
   ship = Adjustment { ..charge("ship", 6_00), basis: :count }
   gift = Adjustment { ..reduction("gift", 12_00), scope: :only(["book"]) }
   before = order_of([line("toy", 1, 15_00), line("book", 1, 10_00)], [ship, gift])
-  var order = copy before
-  expect order.cancel(["ship"]) fails :below_zero("book", "gift")
+  var order = copy before, alone = copy before
+  expect alone.cancel(["ship"]) == releasing(4_00, [("gift", 2_00)]) and nets(alone) == [15_00, 0]
   expect order.cancel(["ship", "tax"]) fails :no_share("tax")
   expect order == before
-  expect order.cancel(["ship", "gift"]) == -6_00 and nets(order) == [15_00, 10_00]
+  expect order.cancel(["ship", "gift"]) == just(-6_00) and nets(order) == [15_00, 10_00]
 }
 
 test "a later charge doesn't make up for a line that would be below zero" {
   adjustments = [charge("ship", 5_00), reduction("gift", 10_01), charge("fee", 20_00)]
   var order = order_of([line("book", 1, 10_00)], adjustments)
-  expect order.cancel(["ship"]) fails :below_zero("book", "gift")
-  expect order.cancel(["fee"]) == 20_00
+  expect order.cancel(["ship"]) == releasing(4_99, [("gift", 1)])
+  expect order.cancel(["fee"]) == just(20_00)
 }
 
 // The second tea has the shipping's odd cent, and so a cent more of the coupon than it's worth.
@@ -169,7 +212,7 @@ test "a line may come down to just zero, whichever units had the odd cents" {
   tea = Line { id: "tea", quantity: 3, value: :total(10_00) }
   var order = order_of([tea], [charge("ship", 1_00), reduction("coupon", 10_00)])
   expect order.lines["tea"].runs.any(run => run.value + run.share_of("coupon") < 0)
-  expect order.cancel(["ship"]) == 1_00
+  expect order.cancel(["ship"]) == just(1_00)
   expect order == order_of([tea], [reduction("coupon", 10_00)])
 }
 
@@ -177,13 +220,11 @@ test "a line may come down to just zero, whichever units had the odd cents" {
 test "a line's units are even again afterwards" {
   tea = Line { id: "tea", quantity: 3, value: :total(10_00) }
   var order = order_of([tea], [charge("ship", 2_00), reduction("coupon", 2), charge("fee", 1)])
-  expect order.cancel(["ship"]) == 2_00
+  expect order.cancel(["ship"]) == just(2_00)
   expect order.lines["tea"].runs.all(run => run.net == 333)
   expect read_back(order) == order
 }
 
 test "a refusal says what's wrong" {
   expect "{CancelError.no_share("ship")}" == "there's no share of 'ship' to cancel"
-  expect "{CancelError.below_zero("book", "gift")}"
-    == "cancelling would leave 'gift' taking line 'book' below zero"
 }

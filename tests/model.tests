@@ -1,6 +1,6 @@
 // Compares the package with a slow model, which keeps every unit apart and deals single cents.
 
-import apportion { Adjustment, Base, Basis, Kind, Line, Percent, Pick, Portion, Units }
+import apportion { Adjustment, Amount, Base, Basis, Kind, Line, Percent, Pick, Portion, Units }
 import json
 import random
 
@@ -336,29 +336,38 @@ fn draw_picks(edit rng: random.Rng, portion: Portion) -> List<Pick> {
   portion.lines.map((line, units) => Pick { line, quantity: rng.below(units.quantity() + 1) })
 }
 
-// Deals a line the shares that it keeps. Returns those units, and the first reduction that takes
-// one below zero, if any does.
-fn model_cancel(line: Units, adjustments: [Adjustment], ids: [Text]) -> (List<Unit>, Text?) {
+// Deals a line the shares that it keeps, a cent at a time. A cent of a reduction that finds every
+// unit at zero is released.
+fn model_cancel(
+  line: Units,
+  adjustments: [Adjustment],
+  ids: [Text],
+  edit released: Map<Text, Amount>,
+) -> List<Unit> {
   var units = model_units(line.quantity(), line.value())
   for Adjustment { id, kind, .. } in adjustments {
     for edit unit in units { unit.shares.push(0) }
-    if not ids.has(id) { deal(edit units, line.share_of(id).abs(), kind) }
-    if units.any(unit => unit.net() < 0) { return (units, id) }
+    if ids.has(id) { continue }
+    for _ in 0..line.share_of(id).abs() {
+      if kind is :reduction and units.all(unit => unit.net() == 0) {
+        released.get_or_insert(id, 0) += 1
+      } else {
+        deal(edit units, 1, kind)
+      }
+    }
   }
 
-  (units, none)
+  units
 }
 
-// Whether the line's units may not show the order of its adjustments (NOTES.md, question 2).
+// Whether the line's units may not show the order of its adjustments (NOTES.md, question 1).
 fn hides_its_order(line: Units, adjustments: [Adjustment]) -> Bool {
   shares = adjustments.map(each => line.share_of(each.id)).filter(share => share != 0)
   worths = List.filled_by(shares.size + 1, done => shares[..done].sum())
   shares.any(share => share.abs() < line.quantity()) and Set.of(worths).size < worths.size
 }
 
-test "a cancellation leaves the units that the model deals, or is refused where it goes below zero" (
-  seed: u64,
-) {
+test "a cancellation leaves the units that the model deals, and releases what it does" (seed: u64) {
   var rng = random.new(seed)
   for _ in 0..30 {
     (lines, adjustments) = draw_order(edit rng)
@@ -370,17 +379,10 @@ test "a cancellation leaves the units that the model deals, or is refused where 
     _ = portion.split_off(unclear.map((line, units) => Pick { line, quantity: units.quantity() }))
 
     ids = draw_cancelled(edit rng, portion, adjustments)
-    model = portion.lines.map((_, units) => model_cancel(units, adjustments, ids))
-    _ = portion.cancel(ids) catch e {
-      at = model.find_where(line => line.1 is not none) else panic("the model accepts it")
-      expect model[at].1 is some(reduction)
-        and e == :below_zero(portion.lines.key_at(at), reduction)
-      continue
-    }
-
-    expect model.all(line => line.1 is none)
-    expect portion.lines.map((_, units) => expanded(units, adjustments))
-      == model.map(line => line.0)
+    var released = Map<Text, Amount>()
+    model = portion.lines.map((_, units) => model_cancel(units, adjustments, ids, edit released))
+    expect portion.cancel(ids).1 == released
+    expect portion.lines.map((_, units) => expanded(units, adjustments)) == model
   }
 }
 
@@ -400,15 +402,15 @@ test "after any splits and cancellations, the pieces and the refunds add back to
     }
 
     ids = draw_cancelled(edit rng, before, adjustments)
-    refund = pieces[from].cancel(ids) catch e {
-      expect e is :below_zero(line, _) and ids.any(id => before.lines[line].share_of(id) > 0)
-      expect pieces[from] == before
-      continue
-    }
-
+    (refund, released) = pieces[from].cancel(ids)
     refunded += refund
     after = pieces[from]
-    expect refund == ids.sum(id => before.share_of(id)) and refund == before.net() - after.net()
+    expect refund == before.net() - after.net()
+    expect refund + released.values().sum() == ids.sum(id => before.share_of(id))
+    for Adjustment { id, .. } in adjustments.filter(each => not ids.has(each.id)) {
+      expect after.share_of(id) == before.share_of(id) + (released.get(id) else 0)
+    }
+
     expect json.decode<Portion>(json.encode(after)) == after
     expect after.lines.keys() == before.lines.keys()
     for line, units in after.lines {
@@ -416,8 +418,12 @@ test "after any splits and cancellations, the pieces and the refunds add back to
       expect units.quantity() == was.quantity() and units.value() == was.value()
       expect units.runs.size <= 2 + adjustments.count(each => units.share_of(each.id) != 0)
       if ids.all(id => was.share_of(id) == 0) { expect units == was }
-      for Adjustment { id, .. } in adjustments {
-        expect units.share_of(id) == if ids.has(id) { 0 } else { was.share_of(id) }
+      for Adjustment { id, kind, .. } in adjustments {
+        if kind is :reduction and released.has(id) {
+          expect was.share_of(id) <= units.share_of(id) <= 0
+        } else {
+          expect units.share_of(id) == if ids.has(id) { 0 } else { was.share_of(id) }
+        }
       }
     }
   }
@@ -470,7 +476,7 @@ test "numbers of any size are spread and split exactly, or refused" (
       .filter(each => each.kind == kind and rest.share_of(each.id) != 0)
       .map(each => each.id)
     due = ids.sum(id => rest.share_of(id))
-    expect rest.cancel(ids) == due and json.decode<Portion>(json.encode(rest)) == rest
+    expect rest.cancel(ids) == (due, Map()) and json.decode<Portion>(json.encode(rest)) == rest
   }
 
   expect rest.net() == rest.value()

@@ -21,7 +21,7 @@ test "an order that's read back can be split" {
 
 test "an adjustment can be cancelled on an order that's read back" {
   var order = json.decode<Portion>(saved_mugs)
-  expect order.cancel(["coupon"]) == -1000
+  expect order.cancel(["coupon"]) == (-1000, Map())
   expect json.encode(order) == `{"mug":[{"count":3,"value":1000,"shares":[]}]}`
 }
 
@@ -86,7 +86,7 @@ test "a cancellation copes with edited units that repeat a share, or disagree on
 
   before = json.decode<Portion>("\{\"mug\":[{runs}]}")
   var order = copy before
-  expect order.cancel(["2"]) == 4 and order.net() == 6
+  expect order.cancel(["2"]) == (4, Map()) and order.net() == 6
   for id in ["1", "-1", "-3"] { expect order.share_of(id) == before.share_of(id) }
   expect json.decode<Portion>(json.encode(order)) == order
 }
@@ -95,10 +95,11 @@ test "the largest amounts that can be saved can be cancelled" {
   most = Int.max_value()
   saved = json.decode<Portion>("\{\"mug\":[{saved_run(most, 0, [1, -1])}]}")
   var order = copy saved
-  expect order.cancel(["1"]) fails :below_zero("mug", "-1")
-  expect order.cancel(["-1"]) == -most and order.cancel(["1"]) == most
+  expect order.cancel(["1"]) == (0, Map.of_pairs([("-1", most)]))
+  order = copy saved
+  expect order.cancel(["-1"]) == (-most, Map()) and order.cancel(["1"]) == (most, Map())
   order = saved
-  expect order.cancel(["1", "-1"]) == 0
+  expect order.cancel(["1", "-1"]) == (0, Map())
 }
 
 test "a line that's saved twice is refused" {
