@@ -1,6 +1,6 @@
 // Orders whose adjustments name their bases, as a shop would write them.
 
-import apportion { Adjustment, Amount, Base, Extent, Kind, Line, Pick, Portion }
+import apportion { Adjustment, Amount, Base, Extent, Kind, Line, Percent, Pick, Portion }
 import json
 
 fn item(id: Str, value: Amount) -> Line { Line { id, quantity: 1, value: :per_unit(value) } }
@@ -72,6 +72,37 @@ test "reductions of list value don't compound, and leave the charges" {
 
   expect order.share_of("first") == -120_00 and order.share_of("second") == -80_00
   expect order.net() == 10_00 and unused == Map.of_pairs([("second", 40_00)])
+}
+
+// A coat and a scarf, with some of the scarf's price taken off before a staff discount.
+fn with_staff(off_scarf: Percent, staff: Adjustment) -> (Portion, Map<Text, Amount>) {
+  apportion.spread(
+    [item("coat", 100_00), item("scarf", 50_00)],
+    [only("scarf", reduction("free", :percent(off_scarf))), staff],
+  )
+}
+
+test "20% off is 20% off a coat, though the scarf beside it is free" {
+  (order, unused) = with_staff(100, reduction("staff", :percent(20), :list_value))
+  expect shares(order, "staff") == [-20_00, 0] and order.net() == 80_00
+  expect unused == Map.of_pairs([("staff", 10_00)])
+}
+
+test "a line takes as much of its part of a percentage as its limits allow" {
+  (order, unused) = with_staff(90, reduction("staff", :percent(20), :list_value))
+  expect shares(order, "staff") == [-20_00, -5_00] and unused == Map.of_pairs([("staff", 5_00)])
+}
+
+test "a fixed reduction, or a percentage by count, moves off a free line" {
+  (order, unused) = with_staff(
+    100,
+    each(
+      reduction("staff", :fixed(30_00), :list_value),
+      by_count(reduction("staff", :percent(20), :list_value)),
+    ),
+  )
+
+  expect shares(order, "staff") == [-30_00, 0] and unused.is_empty()
 }
 
 fn with_goods_coupon(amount: Amount) -> (Portion, Map<Text, Amount>) {
