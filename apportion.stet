@@ -9,7 +9,7 @@ import ./amounts
 import ./bases {
   Footing, Ledger, are_footings, bases_in, gross_of, histories_of, history_of, limits_in,
 }
-import ./division { Allotment, Stake, is_fair, is_proportional }
+import ./division { Allotment, Stake, is_fair, is_proportional, is_unmoved }
 import ./portion { grand_total }
 import ./terms { are_rising_positions, is_spared }
 import ./units
@@ -72,6 +72,17 @@ pub fn spread(lines: [Line], adjustments: [Adjustment]) -> (Portion, Map<Text, A
       outcome = outcome_of(result.0.lines, result.1, adjustments[..at], adjustment.id)
       is_fair(allotments(adjustment, lines, outcome))
         and is_proportional(allotments(adjustment, lines, outcome))
+    }
+  }
+
+  // A percentage off that goes by value takes no more from a line because another is at its limit.
+  claim if succeeds {
+    every at, adjustment in adjustments {
+      stays_on_its_lines(
+        adjustment,
+        lines,
+        outcome_of(result.0.lines, result.1, adjustments[..at], adjustment.id),
+      )
     }
   }
 

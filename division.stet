@@ -153,6 +153,26 @@ pub spec fn is_proportional(lines: [Allotment]) -> Bool {
     or every line in lines { is_near(line.share, total * line.measure, whole) }
 }
 
+// Each line got its part of `amount` by measure, or its room if that's less. Nothing is divided
+// among lines that all measure nothing.
+pub spec fn is_unmoved(amount: Int, lines: [Allotment]) -> Bool {
+  opaque
+  if lines.sum(line => line.measure) == 0 {
+    return every line in lines { line.share == 0 }
+  }
+
+  any parts: List<Int> { are_own_parts(parts, amount, lines) }
+}
+
+// The parts add up to `amount`, and each is less than a cent from exact, whatever the rooms are.
+pub spec fn are_own_parts(parts: [Int], amount: Int, lines: [Allotment]) -> Bool {
+  opaque
+  whole = lines.sum(line => line.measure)
+  parts.size == lines.size and parts.sum() == amount and every at, line in lines {
+    is_near(parts[at], amount * line.measure, whole) and line.share == min(parts[at], line.room)
+  }
+}
+
 pub spec fn allotments_of(stakes: [Stake], shares: [Int]) -> [Allotment] {
   range_list(0, min(stakes.size, shares.size)).map(at => Allotment {
     measure: stakes[at].measure,

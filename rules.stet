@@ -114,6 +114,18 @@ internal spec fn allotments(
   })
 }
 
+pub spec fn is_percent_off_by_value(adjustment: Adjustment) -> Bool {
+  adjustment.kind is :reduction and adjustment.amount is :percent(_) and adjustment.basis is :value
+}
+
+// If it's a percentage off by value, each line has borne its own part, as far as its limit allows.
+pub spec fn stays_on_its_lines(adjustment: Adjustment, lines: [Line], outcome: Outcome) -> Bool {
+  amount =
+    amount_due(adjustment, lines.map(line => line.id), bases_in(outcome.histories, adjustment.base))
+  not is_percent_off_by_value(adjustment)
+    or is_unmoved(amount, allotments(adjustment, lines, outcome))
+}
+
 pub spec fn measure_of(basis: Basis, line: Line, base: Int) -> Int {
   match basis {
     :value => base
