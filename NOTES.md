@@ -13,7 +13,8 @@ about the order as it's spread, since a cancellation works nothing out again.
    still holds after a cancellation.
 2. An adjustment never touches a line outside its scope.
 3. Every cent of an adjustment is either on a unit or reported as unused, and none is unused while
-   the lines in scope could still bear it.
+   the lines in scope could still bear it. The exception is a percentage off that goes by value, which
+   never takes more from a line because another line couldn't bear its part.
 4. However the whole is split up, the pieces add back to every line and every adjustment exactly,
    counting what cancellations have refunded and released.
 5. A split takes just the units that were asked for. No unit is split off twice, and a split that's
@@ -46,8 +47,10 @@ about the order as it's spread, since a cancellation works nothing out again.
 - The limits of rule 8 are on a line as a whole, and not on each of its units.
 - What one line can't bear moves to the others in scope, and is unused only once all of them are at
   their limits. With the default base, that's at zero.
+- A percentage off that goes by value doesn't move. It's divided as if the lines had no limits, and
+  what a line can't bear of its part is unused, even if that's just the odd cent.
 - Lines that measure nothing, such as those whose base is zero or that have no weight, share by
-  count whatever no other line can.
+  count whatever moves and no other line can bear.
 - An order is refused if a base leaves out an id that isn't among its adjustments, or is on something
   that isn't an earlier charge. The refusal names the adjustment and that id.
 - A split is given a line and a quantity, and takes a proportional mix of the line's units.

@@ -113,6 +113,9 @@ releases.
   bear moves to the others in scope, and what none can bear is reported as unused. Lines that measure
   nothing, having no base or no weight, share by count whatever no other line can. So a charge is
   unused only if it covers no units.
+- **A percentage off that goes by value stays on its own lines.** It's divided as if they had no limits,
+  and what a line can't bear of its part is reported as unused. So 20% of list value takes 20.00 from a
+  coat at 100.00, even if the scarf beside it is already free.
 - **Among a line's units,** evenly. They never differ in net by more than a cent.
 - **A split** takes a proportional mix of each line's units. For each line, the piece's value, net
   and shares are less than a cent from their exact part of the portion that it's split from.

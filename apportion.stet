@@ -55,7 +55,7 @@ pub fn spread(lines: [Line], adjustments: [Adjustment]) -> (Portion, Map<Text, A
   // The order has every line, with the quantity and the value that it was given.
   claim if succeeds { holds_lines(result.0.lines, lines) }
 
-  // Each adjustment is on the lines in its scope, but for a part that none of them could bear.
+  // Each adjustment is on the lines in its scope, but for a part that they couldn't bear.
   claim if succeeds {
     every at, adjustment in adjustments {
       is_accounted_for(
@@ -66,12 +66,14 @@ pub fn spread(lines: [Line], adjustments: [Adjustment]) -> (Portion, Map<Text, A
     }
   }
 
-  // Each line's share of each adjustment is less than a cent from its exact share.
+  // Each line's share is less than a cent from its exact share. The next claim says that of the
+  // adjustments that this one leaves out.
   claim if succeeds {
     every at, adjustment in adjustments {
       outcome = outcome_of(result.0.lines, result.1, adjustments[..at], adjustment.id)
-      is_fair(allotments(adjustment, lines, outcome))
-        and is_proportional(allotments(adjustment, lines, outcome))
+      may_leave_room(adjustment)
+        or (is_fair(allotments(adjustment, lines, outcome))
+          and is_proportional(allotments(adjustment, lines, outcome)))
     }
   }
 
@@ -310,7 +312,12 @@ fn apply(
   stakes = stakes_of(lines, adjustment, amount, covered, footings)
   proof bases.lines_are_within_gross(ledger, order, adjustment.base)
   proof stakes_are_small(order, lines, earlier, adjustment, amount, covered, footings, stakes)
-  shares = division.divide(amount, stakes)
+  shares = if can_move(adjustment) {
+    division.divide(amount, stakes)
+  } else {
+    division.divide_without_moving(amount, stakes)
+  }
+
   deal(edit order, adjustment, covered, shares)
   ledger.record(adjustment, covered, shares)
   proof bases.ledger_goes_on(old ledger, old order, ledger, order, adjustment, covered, shares)
@@ -339,6 +346,12 @@ fn apply(
     shares,
   )
   amount - shares.sum()
+}
+
+// Whether what one line can't bear moves to the others. A percentage off that goes by value is a
+// promise about each line's price, which moving would turn into a larger one.
+fn can_move(adjustment: Adjustment) -> Bool {
+  adjustment.kind is :charge or adjustment.amount is :fixed(_) or adjustment.basis is not :value
 }
 
 // Gives each of the `covered` lines its share.

@@ -37,6 +37,19 @@ internal fn divide(amount: Amount, stakes: [Stake]) -> List<Int> {
   shares
 }
 
+// Returns each line's part of `amount` by measure, or its room if that's less. What one line can't
+// bear doesn't move to another, and none is borne if the lines all measure nothing.
+internal fn divide_without_moving(amount: Amount, stakes: [Stake]) -> List<Int> {
+  claim never panics
+  claim result.size == stakes.size and result.sum() <= amount
+  claim every at, stake in stakes { 0 <= result[at] <= stake.room }
+  claim is_unmoved(amount, allotments_of(stakes, result))
+
+  measures = stakes.map(stake => Int(stake.measure))
+  parts = decimal.split_by_weights(amount, measures) else return List.filled(stakes.size, 0)
+  List.filled_by(stakes.size, at => min(parts[at], stakes[at].room))
+}
+
 // Adds `amount` to the shares in proportion to the measures, without letting a share outgrow its
 // room. Returns what didn't fit.
 fn pour(amount: Amount, take measures: List<Int>, rooms: [Int], edit shares: [Int]) -> Amount {

@@ -65,7 +65,7 @@ pub spec fn borne(kind: Kind, share: Int) -> Int {
 
 // The shares and the unused part add up to the amount. Only lines in scope have a share, and none
 // goes the wrong way or is over its limit. If a part is unused, each of them is at its limit, or
-// has no units to charge.
+// has no units to charge, unless the adjustment may leave room.
 pub spec fn is_accounted_for(adjustment: Adjustment, lines: [Line], outcome: Outcome) -> Bool {
   opaque
   amount =
@@ -80,7 +80,9 @@ pub spec fn is_accounted_for(adjustment: Adjustment, lines: [Line], outcome: Out
       is_full = if adjustment.kind is :charge { line.quantity == 0 } else { -share == limit }
 
       if adjustment.scope.covers(line.id) {
-        borne(adjustment.kind, share) >= 0 and -share <= limit and (outcome.unused == 0 or is_full)
+        borne(adjustment.kind, share) >= 0
+          and -share <= limit
+          and (outcome.unused == 0 or is_full or may_leave_room(adjustment))
       } else {
         share == 0
       }
@@ -116,6 +118,12 @@ internal spec fn allotments(
 
 pub spec fn is_percent_off_by_value(adjustment: Adjustment) -> Bool {
   adjustment.kind is :reduction and adjustment.amount is :percent(_) and adjustment.basis is :value
+}
+
+// Whether a part may go unused while some line still has room. That can't happen with the default
+// base, where the lines all reach their limits together, at 100%.
+pub spec fn may_leave_room(adjustment: Adjustment) -> Bool {
+  is_percent_off_by_value(adjustment) and adjustment.base is not :everything_so_far
 }
 
 // If it's a percentage off by value, each line has borne its own part, as far as its limit allows.

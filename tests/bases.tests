@@ -93,6 +93,28 @@ test "a line takes as much of its part of a percentage as its limits allow" {
   expect shares(order, "staff") == [-20_00, -5_00] and unused == Map.of_pairs([("staff", 5_00)])
 }
 
+test "a percentage's odd cent is unused if it falls on a line that can't bear it" {
+  (order, unused) = apportion.spread(
+    [item("a", 5), item("b", 5)],
+    [only("a", reduction("free", :fixed(5))), reduction("sale", :percent(10), :list_value)],
+  )
+
+  expect shares(order, "sale") == [0, 0] and unused == Map.of_pairs([("sale", 1)])
+}
+
+test "a percentage off the shipping, or off the goods alone, stays on its lines too" {
+  (order, unused) = apportion.spread(
+    [item("a", 10_00), item("b", 10_00)],
+    [
+      charge("ship", :fixed(20_00)),
+      only("a", reduction("gift", :fixed(20_00))),
+      reduction("half", :percent(50), each(:on("ship"), :leaving_out(["gift", "ship"]))),
+    ],
+  )
+
+  expect shares(order, "half") == [0, -5_00] and unused == Map.of_pairs([("half", 5_00)])
+}
+
 test "a fixed reduction, or a percentage by count, moves off a free line" {
   (order, unused) = with_staff(
     100,

@@ -136,6 +136,8 @@ fn model_apply(
   var shares = List<Int>()
   if adjustment.kind is :charge {
     shares = in_proportion(amount, if measures.sum() > 0 { measures } else { counts })
+  } else if adjustment.amount is :percent(_) and adjustment.basis is :value {
+    for at, part in in_proportion(amount, measures) { shares.push(min(part, limits[at])) }
   } else {
     shares = in_proportion_within(amount, measures, limits)
     unmeasured = List.filled_by(lines.size, at => if measures[at] == 0 { counts[at] } else { 0 })
