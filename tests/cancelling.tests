@@ -225,6 +225,61 @@ test "a line's units are even again afterwards" {
   expect read_back(order) == order
 }
 
+// These adjustments come to under a cent a label, so no one label has a share of them all.
+fn labels(quantity: Quantity, value: Amount, adjustments: [Adjustment]) -> Portion {
+  order = order_of([Line { id: "labels", quantity, value: :total(value) }], adjustments)
+  if each(false, true) { read_back(order) } else { order }
+}
+
+test "a coupon that only the shipping covered is released, though charges follow it" {
+  later = [
+    charge("setup", 3_00),
+    charge("rush", 3_00),
+    charge("wrap", 2_00),
+    reduction("gift", 5_00),
+  ]
+
+  var order = labels(600, 0, [charge("ship", 4_00), reduction("coupon", 3_00)] + later)
+  expect order.cancel(["ship"]) == releasing(1_00, [("coupon", 3_00)])
+  expect order.net() == 3_00 and order == labels(600, 0, later)
+}
+
+test "a reduction that came first, and took just the line's value, releases nothing" {
+  var order = labels(600, 2_00, [
+    reduction("free", 2_00),
+    charge("setup", 2_00),
+    charge("ship", 2_00),
+    charge("rush", 4_00),
+    reduction("waiver", 4_00),
+    reduction("voucher", 2_00),
+  ])
+
+  expect order.cancel(["ship"]) == just(2_00) and order.net() == 0
+}
+
+test "the order is known even if another would leave the same units" {
+  var order = labels(1000, 5_00, [
+    reduction("sale", 3_00),
+    charge("handling", 3_00),
+    charge("ship", 4_00),
+    Adjustment { id: "voucher", kind: :reduction, amount: :percent(100), base: :on("ship") },
+  ])
+
+  expect order.cancel(["ship"]) == just(4_00) and order.net() == 1_00
+}
+
+test "the order lasts from one cancellation to the next" {
+  later = [charge("setup", 2), charge("ship", 1), reduction("voucher", 1)]
+  var order = labels(6, 2, [reduction("free", 2)] + later)
+  expect order.cancel(["free"]) == just(-2) and order == labels(6, 2, later)
+  for run in order.lines["labels"].runs {
+    expect run.shares.find_where(share => share.adjustment == "setup") is none | some(0)
+  }
+
+  var piece = order.split_off(one("labels"))
+  expect piece.cancel(["ship"]) == just(1)
+}
+
 test "a refusal says what's wrong" {
   expect "{CancelError.no_share("ship")}" == "there's no share of 'ship' to cancel"
 }
