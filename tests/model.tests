@@ -362,29 +362,58 @@ fn model_cancel(
   units
 }
 
-// Whether the line's units may not show the order of its adjustments (NOTES.md, question 1).
-fn hides_its_order(line: Units, adjustments: [Adjustment]) -> Bool {
-  shares = adjustments.map(each => line.share_of(each.id)).filter(share => share != 0)
-  worths = List.filled_by(shares.size + 1, done => shares[..done].sum())
-  shares.any(share => share.abs() < line.quantity()) and Set.of(worths).size < worths.size
+// Draws lines at or near zero, with adjustments that are mostly under a cent a unit. Their units
+// say little about the order of the adjustments.
+fn draw_tiny_order(edit rng: random.Rng) -> (List<Line>, List<Adjustment>) {
+  lines = List.filled_by(1 + rng.below(2), at => {
+    Line { id: "line {at}", quantity: 1 + rng.below(12), value: :total(rng.below(4)) }
+  })
+
+  adjustments = List.filled_by(rng.below(10), at => Adjustment {
+    id: "adjustment {at}",
+    kind: Kind.all[rng.below(2)],
+    amount: :fixed(rng.below(6)),
+  })
+
+  (lines, adjustments)
 }
 
-test "a cancellation leaves the units that the model deals, and releases what it does" (seed: u64) {
+fn lists_shares_in_order(units: Units, adjustments: [Adjustment]) -> Bool {
+  units.runs.all(run => {
+    run.shares.map(share => share.adjustment)
+      == adjustments.map(each => each.id).filter(id => run.share_of(id) != 0)
+  })
+}
+
+test "after any splits, saves and cancellations, the next cancellation does what the model does" (
+  seed: u64,
+) {
   var rng = random.new(seed)
   for _ in 0..30 {
-    (lines, adjustments) = draw_order(edit rng)
+    (lines, adjustments) = if rng.below(2) == 0 {
+      draw_order(edit rng)
+    } else {
+      draw_tiny_order(edit rng)
+    }
+
     var (portion, _) = apportion.spread(lines, adjustments)
-    if rng.below(2) == 0 { portion = portion.split_off(draw_picks(edit rng, portion)) }
+    for _ in 0..3 {
+      if rng.below(2) == 0 {
+        piece = portion.split_off(draw_picks(edit rng, portion))
+        if rng.below(2) == 0 { portion = piece }
+      }
 
-    // The next test covers these lines too.
-    unclear = portion.lines.filter((_, units) => hides_its_order(units, adjustments))
-    _ = portion.split_off(unclear.map((line, units) => Pick { line, quantity: units.quantity() }))
+      saved = json.decode<Portion>(json.encode(portion))
+      expect saved == portion
+      if rng.below(2) == 0 { portion = saved }
 
-    ids = draw_cancelled(edit rng, portion, adjustments)
-    var released = Map<Text, Amount>()
-    model = portion.lines.map((_, units) => model_cancel(units, adjustments, ids, edit released))
-    expect portion.cancel(ids).1 == released
-    expect portion.lines.map((_, units) => expanded(units, adjustments)) == model
+      ids = draw_cancelled(edit rng, portion, adjustments)
+      var released = Map<Text, Amount>()
+      model = portion.lines.map((_, units) => model_cancel(units, adjustments, ids, edit released))
+      expect portion.cancel(ids).1 == released
+      expect portion.lines.map((_, units) => expanded(units, adjustments)) == model
+      expect portion.lines.all((_, units) => lists_shares_in_order(units, adjustments))
+    }
   }
 }
 
