@@ -1,10 +1,7 @@
 # Notes
 
 ## Open questions about the spec
-1. May the saved text record the order of the adjustments? A cancellation has to tell it from a
-   line's units. It can, unless adjustments of under a cent a unit brought the line back to just
-   what it was worth earlier, when two orders may be saved alike. Then it takes an order that keeps
-   each unit's own, judges rule 1 by that, and lists the shares in it. No line's amounts depend on it.
+None.
 
 ## Rules that must always hold
 These hold whatever the adjustments' bases. Rules 3, 7 and 8, and a line's exact share in rule 6, are
@@ -32,6 +29,9 @@ about the order as it's spread, since a cancellation works nothing out again.
     reduction only as far as keeps the line from going below zero at that reduction's place in the
     order, and moves nothing to another line.
 11. A cancellation that's refused changes nothing.
+12. The order of the adjustments is always the one that was given, on any piece or rest, after any
+    cancellation, and after saving and reading back. Units list their shares in it. README.md gives
+    the limit for text that was saved without it.
 
 ## Other rules
 - An adjustment has one base, which is worked out for each line in its scope, and is never below
@@ -69,6 +69,8 @@ about the order as it's spread, since a cancellation works nothing out again.
   in a way that the package never writes: two are over a cent apart in value, net or a share, those
   with the odd cent of one of these aren't side by side (counting the last as next to the first), or
   a dearer one follows a cheaper one.
+- A saved line's order is refused unless it names each adjustment that its units list once, and no
+  other. It isn't checked against the order in which they list them.
 - An order is too large if its quantity, its weight, or its value with all of its charges is over
   2^63 - 1, whatever its reductions, or if a percentage comes to more than that.
 - The ids to cancel are a set, and are cancelled together. Afterwards that portion has no share of

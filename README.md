@@ -44,6 +44,7 @@ demo/main.stet is a longer example, with weights, saving and a piece that's spli
 | `share_of(id)` | What an adjustment adds. It's negative for a reduction, and 0 for any id that has no share there. |
 | `portion.lines[id]` | One line's `Units`, which has those four calls too. |
 | `units.runs` | The units that are exactly alike: their `count`, and the `value`, `shares` and `net` of each. |
+| `units.adjustments` | The ids of the adjustments that the line has a share of, in the order in which they were given. |
 | `json.encode(portion)`, `json.decode<Portion>(text)` | Saves a portion, and reads it back. Save it again after each split or cancellation, since an older copy still has the units and their shares. |
 
 | An adjustment's | Is one of |
@@ -101,10 +102,13 @@ put it back on a gift card. Together they're what the cancelled adjustments had 
 It fails with `:no_share(id)` if the portion's `share_of(id)` is 0, as after a slip, on a second refund, or
 once all of a reduction has been released. That names the first such id, and nothing changes.
 
-A portion doesn't record the order of its adjustments, so `cancel` tells it from each line's units. If
-adjustments of under a cent a unit brought a line back to just what it was worth earlier, more than one
-order may fit. That can change how its units list their shares, and what a line that's near zero
-releases.
+Each line keeps the order of its adjustments through any splits, cancellations and saves.
+
+**Text that an earlier version saved doesn't give that order.** It still reads, and takes an order that
+keeps each unit's own, with a charge first where there's a choice. There's only a choice if adjustments
+of under a cent a unit are on different units. The order that's taken may then not be the one that was
+given, and it's kept from then on. That can change how the line's units list their shares and, on a line
+that's near zero, how much a cancellation refunds and what it releases. The two still add up.
 
 ## How it divides
 - **Among lines,** in proportion to the basis. By value means in proportion to the lines' bases.
@@ -195,9 +199,8 @@ Of any portion, even after a cancellation:
   value with charges is too large, and accepts the others that have percentages, is tested.
 - That a whole portion's totals, `share_of` and `cancel` can't overflow. Arithmetic is checked at run
   time, so a slip there would panic and not give a wrong amount.
-- That `cancel` cuts a reduction just as far as it has to, at its place in the order of the adjustments.
-  The test skips a line that has a share of under a cent a unit and came back to an earlier worth. On
-  such a line `cancel` can misjudge the order. REVIEWS.md has examples.
+- That `cancel` cuts a reduction just as far as it has to, at its place in the order of the adjustments,
+  and that each line keeps that order.
 - That `cancel` leaves the units of the other lines as they are, and never panics.
 - That a line's runs stay few, which lines a piece and the rest list, which line and count a refused
   split names, and the words of each refusal.
@@ -206,4 +209,5 @@ Of any portion, even after a cancellation:
 
 ## What's checked at run time
 Each read of a saved portion checks that no unit goes below zero, that each line's units are as even
-as the package leaves them, and that the totals fit. It can't notice other edits to the text.
+as the package leaves them, that a line's order names just its adjustments, and that the totals fit. It
+can't notice other edits to the text.

@@ -246,7 +246,8 @@ fn Portion.first_without_share(self, ids: [Text]) -> Text? {
 
 // A portion can be saved as JSON, and split when it's read back.
 pub Portion is StandIn {
-  rejection = "must have even units, none below zero, and totals that fit in 64 bits"
+  rejection = "must have even units, none below zero, each adjustment once in their order,"
+    + " and totals that fit in 64 bits"
 
   fn stand_in(self) -> Map<Text, List<SavedRun>> {
     Map.of_pairs(@lines.map((id, units) => (copy id, units.saved())))

@@ -1,78 +1,68 @@
-// Tells the order in which a line's adjustments were dealt, which a portion doesn't record.
+// Chooses an order for a line's adjustments, when the text that it's read from doesn't give one.
 //
-// Each run lists its shares in order, but that isn't enough, since two adjustments of under a cent
-// a unit may be on different runs. Where their odd cents lie tells which came first: a charge
-// starts at the first of the cheapest units, and a reduction at the last of the dearest. That holds
-// of a piece too. It only leaves a doubt if the line came back to just what it was worth earlier.
+// Each run lists its shares in order, but that may leave a choice, since two adjustments of under a
+// cent a unit can be on different runs. Charges then come as early as they can, which leaves a
+// cancellation less to release.
 
-import ./units { Run, Share }
+import ./units { Run }
 
-// A run, partway through having its shares applied again.
-type Replay { net: Int, to_come: [Share] }
+// What the runs tell of one adjustment. `next` has the position of each that follows it on a run.
+type Node { is_charge: Bool, is_before_charge: Bool = false, next: List<Int> = [] }
 
-// Returns the ids of the runs' adjustments in order. Each run's own order is kept, unless the text
-// that they were read from was edited so that they disagree.
-pub fn adjustments_in_order(runs: [Run]) -> Set<Text> {
-  var replays = runs.map(run => Replay { net: run.value, to_come: run.shares })
-
-  // For each adjustment, the number of runs on which it waits for another.
-  var waiting = Map<Text, Int>()
+// Returns the ids of the runs' adjustments. Each run's own order is kept, unless the text was
+// edited so that they disagree.
+pub fn assumed_order(runs: [Run]) -> List<Text> {
+  var ids = Map<Text, Int>(), nodes = List<Node>()
   for run in runs {
-    for at in 1..run.shares.size { waiting.increment(run.shares[at].adjustment) }
-  }
-
-  var ids = Set<Text>()
-  while next_adjustment(replays, waiting) is some(id) {
-    decreases replays.sum(replay => replay.to_come.size)
-
-    ids.add(id)
-    for edit replay in replays {
-      [share, ..] = replay.to_come else continue
-      if share.adjustment != id { continue }
-      replay = Replay { net: replay.net + share.amount, to_come: replay.to_come[1..] }
-      if replay.to_come is [next, ..] { waiting[next.adjustment] -= 1 }
+    var previous: Int? = none
+    for share in run.shares {
+      at = ids.get_or_insert(share.adjustment, nodes.size)
+      if at == nodes.size { nodes.push(Node { is_charge: share.amount > 0 }) }
+      if previous is some(earlier) { nodes[earlier].next.push(at) }
+      previous = at
     }
   }
 
-  ids
-}
-
-// Returns none once every share has been applied.
-fn next_adjustment(replays: [Replay], waiting: Map<Text, Int>) -> Text? {
-  claim if result is some(id) { replays.any(replay => replay.is_at(id)) }
-
-  first_cheapest = try replays.find_min_by(replay => replay.net)
-  cheap = replays[first_cheapest]
-  dear = replays[(first_cheapest - 1).floor_mod(replays.size)]
-  if dear.ready_share(waiting) is some(share) and share.amount < 0 {
-    is_charge_first = cheap.ready_share(waiting) is not none and cheap.is_undone_short_of(dear)
-    if not is_charge_first { return share.adjustment }
+  // Any order that fits will do for finding the reductions that a charge has to wait for.
+  for at in reverse in_order(nodes) {
+    nodes[at].is_before_charge =
+      nodes[at].next.any(later => nodes[later].is_charge or nodes[later].is_before_charge)
   }
 
-  for step in 0..replays.size {
-    replay = replays[(first_cheapest + step) % replays.size]
-    if replay.ready_share(waiting) is some(share) { return share.adjustment }
+  in_order(nodes).map(at => copy ids.key_at(at))
+}
+
+// Returns the nodes' positions, with each one before those that follow it.
+fn in_order(nodes: [Node]) -> List<Int> {
+  var waiting = List.filled(nodes.size, 0), ready = Heap<Int>(), order = List<Int>()
+  for node in nodes {
+    for later in node.next { waiting[later] += 1 }
   }
 
-  // The runs disagree, so any order will do.
-  replays.first_where(replay => not replay.to_come.is_empty())?.to_come[0].adjustment
+  for at, count in waiting {
+    if count == 0 { ready.push(at, (a, b) => rank(nodes, a) < rank(nodes, b)) }
+  }
+
+  for _ in nodes {
+    at = ready.pop((a, b) => rank(nodes, a) < rank(nodes, b)) else break
+    order.push(at)
+    for later in nodes[at].next {
+      waiting[later] -= 1
+      if waiting[later] == 0 { ready.push(later, (a, b) => rank(nodes, a) < rank(nodes, b)) }
+    }
+  }
+
+  // Any that still wait are on runs that disagree, so any order will do.
+  for at, count in waiting {
+    if count > 0 { order.push(at) }
+  }
+
+  order
 }
 
-// Returns the run's next share, unless its adjustment waits for another on some run.
-fn Replay.ready_share(self, waiting: Map<Text, Int>) -> read Share? {
-  share = try @to_come.first()
-  if (waiting.get(share.adjustment) else 0) == 0 { share } else { none }
-}
-
-// Whether a charge comes next, and is then taken off by a reduction that doesn't reach the other
-// run. Only so can the charge have come before a reduction that starts at the other run.
-fn Replay.is_undone_short_of(self, other: Replay) -> Bool {
-  [charge, reduction, ..] = @to_come else return false
-  charge.amount > 0
-    and reduction.amount < 0
-    and other.to_come.all(share => share.adjustment != reduction.adjustment)
-}
-
-spec fn Replay.is_at(self, adjustment: Text) -> Bool {
-  @to_come.size > 0 and @to_come[0].adjustment == adjustment
+// Of those that could come next, the lowest does. Charges are dealt from the first units onward,
+// and reductions from the last ones back, so that's the likelier order among their own kind.
+fn rank(nodes: [Node], at: Int) -> (Int, Int) {
+  if nodes[at].is_charge { return (0, at) }
+  (if nodes[at].is_before_charge { 1 } else { 2 }, -at)
 }

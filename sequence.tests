@@ -8,23 +8,26 @@ fn dealt(quantity: Int, value: Int, amounts: [Int]) -> Units {
   line
 }
 
-fn order_of(line: Units) -> List<Text> { adjustments_in_order(line.runs).keys() }
+fn order_of(line: Units) -> List<Text> { assumed_order(line.runs) }
 
 test "a line with no units or no shares has no adjustments" {
   expect order_of(dealt(0, 0, [])).is_empty() and order_of(dealt(3, 100, [0])).is_empty()
 }
 
-test "adjustments that are on different units come in their order" {
-  expect order_of(dealt(3, 100, [1, 1, 1, 1])) == ["0", "1", "2", "3"]
-  expect order_of(dealt(3, 100, [-1, -1, -1, -1])) == ["0", "1", "2", "3"]
-  expect order_of(dealt(9, 100, [-1, 1, 2])) == ["0", "1", "2"]
+test "adjustments of one kind that are on different units come as they're dealt" {
+  expect order_of(dealt(3, 99, [1, 1, 1])) == ["0", "1", "2"]
+  expect order_of(dealt(3, 99, [-1, -1, -1])) == ["0", "1", "2"]
 }
 
-test "shipping and its voucher come before a coupon that's on other units" {
-  expect order_of(dealt(1000, 5000, [300, -300, -200])) == ["0", "1", "2"]
+test "a charge comes before a reduction that's on other units" {
+  expect order_of(dealt(9, 100, [-1, 1, 2])) == ["2", "0", "1"]
 }
 
-test "two orders can leave the same units, and then the charge is taken to be first" {
+test "a reduction that a charge waits for comes before one that none does" {
+  expect order_of(dealt(1000, 500, [-300, 300, 400, -400])) == ["2", "0", "1", "3"]
+}
+
+test "two orders can leave the same runs, and then the charge is taken to be first" {
   var charge_first = Units.new(2, 10), reduction_first = Units.new(2, 10)
   ship = [("ship", 1), ("voucher", -1)]
   sale = [("sale", -1), ("fee", 1)]
@@ -32,13 +35,19 @@ test "two orders can leave the same units, and then the charge is taken to be fi
   for (id, amount) in sale { charge_first.adjust(id, amount) }
   for (id, amount) in sale { reduction_first.adjust(id, amount) }
   for (id, amount) in ship { reduction_first.adjust(id, amount) }
-  expect charge_first == reduction_first
-  expect order_of(charge_first) == ["ship", "voucher", "sale", "fee"]
+  expect charge_first.runs == reduction_first.runs
+  expect order_of(charge_first) == ["ship", "sale", "fee", "voucher"]
 }
 
-test "the order is found for any line or piece that never came back to an earlier worth" (
-  seed: u64,
-) {
+// Whether some run lists the adjustment after one that isn't `done`.
+fn has_to_wait(line: Units, id: Text, done: [Text]) -> Bool {
+  line.runs.any(run => {
+    at = run.shares.find_where(share => share.adjustment == id) else 0
+    run.shares[..at].any(share => not done.has(share.adjustment))
+  })
+}
+
+test "each unit's own order is kept, and no reduction comes while a charge could" (seed: u64) {
   var rng = random.new(seed)
   for _ in 0..30 {
     var line = Units.new(1 + rng.below(12), rng.below(20))
@@ -46,15 +55,16 @@ test "the order is found for any line or piece that never came back to an earlie
     for at in 0..count { line.adjust("{at}", max(rng.below(15) - 7, -line.net())) }
     _ = line.split_off(rng.below(2) * rng.below(line.quantity()))
 
-    ids = List.filled_by(count, at => "{at}").filter(id => line.share_of(id) != 0)
     found = order_of(line)
-    worths = List.filled_by(ids.size + 1, done => ids[..done].sum(id => line.share_of(id)))
-    if Set.of(worths).size == worths.size { expect found == ids }
-
-    // Even if it did, each adjustment is found, and each unit's own order is kept.
-    expect found.sorted() == ids
+    expect found.sorted()
+      == List.filled_by(count, at => "{at}").filter(id => line.share_of(id) != 0)
     for run in line.runs {
       expect found.filter(id => run.share_of(id) != 0) == run.shares.map(share => share.adjustment)
+    }
+
+    for at, id in found {
+      charges = found[at..].filter(later => line.share_of(later) > 0)
+      expect line.share_of(id) > 0 or charges.all(charge => has_to_wait(line, charge, found[..at]))
     }
   }
 }

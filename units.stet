@@ -53,7 +53,13 @@ fn Run.adjusted(take self, count: RunLength, adjustment: Str, net: Amount) -> Ru
 }
 
 // The units that an order, or a piece of one, has of a line.
-pub type Units { pub readonly runs: List<Run> }
+pub type Units {
+  pub readonly runs: List<Run>,
+
+  // The ids of those that the units have a share of, in the order that was given. The runs can't
+  // tell that, since two adjustments of under a cent a unit may be on different runs.
+  pub readonly adjustments: List<Text>,
+}
   claim every figure: Figure { is_even(@runs, figure) }
 
   // The dearer units come first.
@@ -76,7 +82,7 @@ internal fn Units.new(quantity: Quantity, value: Amount) -> Units {
     runs.push(Run.new(quantity - odd_cents, value / quantity))
   }
 
-  Units { runs }
+  Units { runs, adjustments: [] }
 }
 
 pub fn Units.quantity(self) -> Quantity {
@@ -160,6 +166,7 @@ internal fn Units.adjust(edit self, adjustment: Str, amount: Int) {
   proof dealt_runs_have_sources(runs, before, adjustment)
   proof dealing_is_even(runs, before, adjustment)
   @runs = runs
+  @adjustments.push(adjustment)
 }
 
 // Adds a run's units to `runs`, adjusted to `net` each, with a cent more on the first `dearer`.
@@ -212,7 +219,7 @@ internal fn Units.split_off(edit self, count: Quantity) -> Units {
 
   claim result.is_fair_part_of(old self)
 
-  if count == 0 { return Units { runs: [] } }
+  if count == 0 { return Units { runs: [], adjustments: [] } }
   quantity = @quantity()
   var taken = List<Run>(), kept = List<Run>(), carry = i128(quantity / 2)
   spec before = @runs
@@ -256,8 +263,37 @@ internal fn Units.split_off(edit self, count: Quantity) -> Units {
   proof selection_is_even(taken, before)
   proof selection_is_even(kept, before)
   proof carrying_is_fair(taken, before, count, quantity, carry)
+  piece = Units { adjustments: only_listed(@adjustments, taken), runs: taken }
+  @adjustments = only_listed(@adjustments, kept)
   @runs = kept
-  Units { runs: taken }
+  piece
+}
+
+// Returns those of the adjustments that some run has a share of.
+fn only_listed(adjustments: [Text], runs: [Run]) -> List<Text> {
+  if first_lists_all(runs, adjustments) { return copy adjustments }
+  listed = listed_ids(runs)
+  adjustments.filter(id => listed.has(id))
+}
+
+// Whether the first run's shares are of just these adjustments, as they usually are of its line's.
+fn first_lists_all(runs: [Run], adjustments: [Text]) -> Bool {
+  first = runs.first() else return adjustments.is_empty()
+  first.shares.size == adjustments.size
+    and every at in 0..adjustments.size { first.shares[at].adjustment == adjustments[at] }
+}
+
+fn listed_ids(runs: [Run]) -> Set<Text> {
+  var ids = Set<Text>()
+  for at, run in runs {
+    for place, share in run.shares {
+      // Most are where the run before has them, and those are skipped to save hashing their ids.
+      if at > 0 and runs[at - 1].shares.get(place)?.adjustment == share.adjustment { continue }
+      ids.add(share.adjustment)
+    }
+  }
+
+  ids
 }
 
 // Adds the units' share of each adjustment to its total.
@@ -289,7 +325,7 @@ internal fn Units.lists_any(self, ids: Set<Text>) -> Bool {
 internal fn Units.without(self, ids: Set<Text>, edit released: Map<Text, Amount>) -> Units {
   claim result.is_without(self, ids)
 
-  var shares = Map.of_pairs(sequence.adjustments_in_order(@runs).map(id => (copy id, 0)))
+  var shares = Map.of_pairs(@adjustments.map(id => (copy id, 0)))
   @add_shares(edit shares)
   var units = Units.new(@quantity(), @value())
   for id, share in shares {
@@ -302,22 +338,34 @@ internal fn Units.without(self, ids: Set<Text>, edit released: Map<Text, Amount>
   units
 }
 
-// A run as it's saved. Its net follows from the rest.
-pub data SavedRun { count: RunLength, value: Amount, shares: List<Share> }
+// A run as it's saved. Its net follows from the rest. A line's first run also has the `order` of
+// the line's adjustments, unless its own shares list them all, or an earlier version saved it.
+pub data SavedRun {
+  count: RunLength,
+  value: Amount,
+  shares: List<Share>,
+  order: List<Text>? = none,
+}
+
 pub SavedRun is Json { is_saved = true }
 
 internal fn Units.saved(self) -> List<SavedRun> {
-  @runs.map(run => SavedRun { count: run.count, value: run.value, shares: run.shares })
+  var saved = @runs.map(run => SavedRun { count: run.count, value: run.value, shares: run.shares })
+  if not saved.is_empty() and not first_lists_all(@runs, @adjustments) {
+    saved[0].order = @adjustments
+  }
+
+  saved
 }
 
-// Applies each saved share again. Returns none if one takes a unit below zero or out of range, or
-// if the units are uneven, since they couldn't be split fairly.
+// Applies each saved share again. Returns none if one takes a unit below zero or out of range, if
+// the units are uneven, since they couldn't be split fairly, or if the order isn't of their shares.
 internal fn Units.restore(saved: [SavedRun]) -> Units? {
   proved require saved.sum(run => run.count) <= Int.max_value()
   proved require saved.sum(run => run.count * run.gross()) <= Int.max_value()
 
   var runs = List<Run>()
-  for at, SavedRun { count, value, shares } in saved {
+  for at, SavedRun { count, value, shares, .. } in saved {
     invariant total_of(runs, :quantity) == saved[..at].sum(each => each.count)
     invariant max(total_of(runs, :value), total_of(runs, :net))
       <= saved[..at].sum(each => each.count * each.gross())
@@ -337,7 +385,17 @@ internal fn Units.restore(saved: [SavedRun]) -> Units? {
   }
 
   if not evenness.has_even_prices(runs) or not evenness.has_even_shares(runs) { return none }
-  Units { runs }
+  Units { adjustments: try restored_order(runs, saved.first()?.order), runs }
+}
+
+// Returns none unless an order that was saved names each adjustment of the runs once, and no other.
+fn restored_order(runs: [Run], saved: List<Text>?) -> List<Text>? {
+  listed = listed_ids(runs)
+  first_seen = listed.keys()
+  if saved is none and first_lists_all(runs, first_seen) { return first_seen }
+  order = saved else sequence.assumed_order(runs)
+  ids = Set.of(order)
+  if ids == listed and ids.size == order.size { ids.keys() } else { none }
 }
 
 // The claims are written in terms of these definitions, which are never compiled.

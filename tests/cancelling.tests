@@ -276,8 +276,7 @@ test "the order lasts from one cancellation to the next" {
     expect run.shares.find_where(share => share.adjustment == "setup") is none | some(0)
   }
 
-  var piece = order.split_off(one("labels"))
-  expect piece.cancel(["ship"]) == just(1)
+  expect order.cancel(["ship"]) == just(1)
 }
 
 test "a refusal says what's wrong" {

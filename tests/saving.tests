@@ -25,6 +25,45 @@ test "an adjustment can be cancelled on an order that's read back" {
   expect json.encode(order) == `{"mug":[{"count":3,"value":1000,"shares":[]}]}`
 }
 
+// Two labels, as they were saved before the text gave the order of the adjustments.
+const saved_labels = `{"labels":[{"count":1,"value":1,"shares":[{"adjustment":"sale","amount":-1},`
+  + `{"adjustment":"fee","amount":1}]},`
+  + `{"count":1,"value":0,"shares":[{"adjustment":"ship","amount":1}]}]}`
+
+fn labels_with(order: Str) -> Text { saved_labels.replace(`]},`, "],\"order\":{order}},") }
+
+test "a line's first run has the order of its adjustments, if its own shares don't" {
+  (order, _) = apportion.spread(
+    [Line { id: "labels", quantity: 2, value: :total(1) }],
+    [
+      Adjustment { id: "sale", kind: :reduction, amount: :fixed(1) },
+      Adjustment { id: "fee", kind: :charge, amount: :fixed(1) },
+      Adjustment { id: "ship", kind: :charge, amount: :fixed(1) },
+    ],
+  )
+
+  expect json.encode(order) == labels_with(`["sale","fee","ship"]`)
+  expect json.decode<Portion>(json.encode(order)) == order
+}
+
+test "text that gives no order is read with a charge first where there's a choice" {
+  order = json.decode<Portion>(saved_labels)
+  expect order.lines["labels"].adjustments == ["ship", "sale", "fee"]
+  expect json.encode(order) == labels_with(`["ship","sale","fee"]`)
+}
+
+test "a saved order has to name each of the line's adjustments once" {
+  expect json.try_decode<Portion>(labels_with(`["sale","ship","fee"]`)) is not none
+  wrong = each(
+    `[]`,
+    `["sale","fee"]`,
+    `["sale","fee","tax"]`,
+    `["sale","fee","ship","tax"]`,
+    `["sale","fee","ship","fee"]`,
+  )
+  expect json.try_decode<Portion>(labels_with(wrong)) is none
+}
+
 fn saved_run(count: Int, value: Int, amounts: [Int]) -> Text {
   shares = amounts.map(amount => "\{\"adjustment\":\"{amount}\",\"amount\":{amount}}")
   "\{\"count\":{count},\"value\":{value},\"shares\":[{shares.join(",")}]}"
@@ -89,6 +128,18 @@ test "a cancellation copes with edited units that repeat a share, or disagree on
   expect order.cancel(["2"]) == (4, Map()) and order.net() == 6
   for id in ["1", "-1", "-3"] { expect order.share_of(id) == before.share_of(id) }
   expect json.decode<Portion>(json.encode(order)) == order
+}
+
+test "edited units read back the same after a split, whatever order their shares are in" {
+  runs = each(
+    saved_run(1, 5, [1, 2, -3]) + "," + saved_run(1, 5, [-3, 2, 1]),
+    `{"count":1,"value":5,"shares":[{"adjustment":"a","amount":1},{"adjustment":"a","amount":-1}]},`
+      + saved_run(1, 4, [1]),
+  )
+
+  var rest = json.decode<Portion>("\{\"mug\":[{runs}]}")
+  piece = rest.split_off([Pick { line: "mug", quantity: 1 }])
+  for part in [piece, rest] { expect json.decode<Portion>(json.encode(part)) == part }
 }
 
 test "the largest amounts that can be saved can be cancelled" {
