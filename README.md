@@ -145,14 +145,17 @@ again, which takes a minute or two once.
 Of `spread`, and each adjustment that it applies, whatever its base:
 - The whole order has each line's quantity and value, as they were given.
 - The shares and the unused part add up to the amount. For a percentage, that's of the sum of the
-  bases in scope, rounded half up.
+  bases in scope, rounded half up. Nothing else is reported as unused.
 - A reduction keeps to both of its limits on each line. In the end, a line is worth at least its share
   of any one charge that all the later reductions leave out. That's of the whole line: a piece or a rest
   can fall short by an odd cent.
-- A part is unused only if a reduction has taken all that its limits allow from every line in scope,
-  or a charge covers no units. Nothing else is reported as unused.
-- Each line's share is less than a cent from its exact share. That's in proportion to the basis, with
-  what a line can't bear moved to the others as above, and nothing rounded.
+- A percentage off that goes by value is divided into parts that add up to it, each less than a cent from
+  its proportion of the bases. Each line takes its part or its limit, whichever is less.
+- Of any other adjustment, and of that one with the default base:
+  - A part is unused only if a reduction has taken all that its limits allow from every line in scope,
+    or a charge covers no units.
+  - Each line's share is less than a cent from its exact share. That's in proportion to the basis, with
+    what a line can't bear moved to the others as above, and nothing rounded.
 - Each unit's share is less than a cent from an equal part of its line's share, and of its line's
   exact share.
 - No reduction raises a unit, no charge lowers one, and no unit outside the scope has a share.

@@ -312,6 +312,10 @@ fn apply(
   stakes = stakes_of(lines, adjustment, amount, covered, footings)
   proof bases.lines_are_within_gross(ledger, order, adjustment.base)
   proof stakes_are_small(order, lines, earlier, adjustment, amount, covered, footings, stakes)
+  prove if is_percent_off_by_value(adjustment) and not may_leave_room(adjustment) {
+    every stake in stakes { stake.room == stake.measure }
+  }
+
   shares = if can_move(adjustment) {
     division.divide(amount, stakes)
   } else {

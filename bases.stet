@@ -66,6 +66,9 @@ internal fn Ledger.footings(
   proved require gross_of(histories_of(order, @earlier)) <= Int.max_value()
   claim never panics
   claim are_footings(result, histories_of(order, @earlier), base, covered)
+  claim if base is :everything_so_far {
+    every footing in result { footing.limit == footing.base }
+  }
 
   proof footings_are_right(self, order, base)
   if base is :everything_so_far {

@@ -45,9 +45,22 @@ internal fn divide_without_moving(amount: Amount, stakes: [Stake]) -> List<Int> 
   claim every at, stake in stakes { 0 <= result[at] <= stake.room }
   claim is_unmoved(amount, allotments_of(stakes, result))
 
+  // If each line's room is its measure, they all fill together, and nothing would have moved.
+  claim if every stake in stakes { stake.room == stake.measure } {
+    result.sum() == min(amount, stakes.sum(stake => stake.room))
+      and is_fair(allotments_of(stakes, result))
+  }
+
   measures = stakes.map(stake => Int(stake.measure))
-  parts = decimal.split_by_weights(amount, measures) else return List.filled(stakes.size, 0)
-  List.filled_by(stakes.size, at => min(parts[at], stakes[at].room))
+  parts = decimal.split_by_weights(amount, measures) else {
+    proof bearing_nothing_is_fair(amount, stakes, List.filled(stakes.size, 0))
+    return List.filled(stakes.size, 0)
+  }
+
+  shares = List.filled_by(stakes.size, at => min(parts[at], stakes[at].room))
+  proof own_parts_are_borne(amount, stakes, parts, shares)
+  proof own_parts_are_fair(amount, stakes, parts, shares)
+  shares
 }
 
 // Adds `amount` to the shares in proportion to the measures, without letting a share outgrow its

@@ -128,6 +128,7 @@ pub spec fn may_leave_room(adjustment: Adjustment) -> Bool {
 
 // If it's a percentage off by value, each line has borne its own part, as far as its limit allows.
 pub spec fn stays_on_its_lines(adjustment: Adjustment, lines: [Line], outcome: Outcome) -> Bool {
+  opaque
   amount =
     amount_due(adjustment, lines.map(line => line.id), bases_in(outcome.histories, adjustment.base))
   not is_percent_off_by_value(adjustment)

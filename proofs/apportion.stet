@@ -18,8 +18,10 @@ spec fn is_spread(
 
 spec fn is_right(adjustment: Adjustment, lines: [Line], outcome: Outcome) -> Bool {
   is_accounted_for(adjustment, lines, outcome)
-    and is_fair(allotments(adjustment, lines, outcome))
-    and is_proportional(allotments(adjustment, lines, outcome))
+    and stays_on_its_lines(adjustment, lines, outcome)
+    and (may_leave_room(adjustment)
+      or (is_fair(allotments(adjustment, lines, outcome))
+        and is_proportional(allotments(adjustment, lines, outcome))))
 }
 
 // The line has been adjusted by these and no others.
@@ -353,7 +355,7 @@ proof fn dealing_accounts_for_it(
   require are_stakes(stakes, lines, adjustment, amount, covered, footings),
     stakes.size == shares.size
   require are_footings(footings, histories_of(before, earlier), adjustment.base, covered)
-  require shares.sum() == min(amount, stakes.sum(stake => stake.room))
+  require may_leave_room(adjustment) or shares.sum() == min(amount, stakes.sum(stake => stake.room))
   require every index, stake in stakes { 0 <= shares[index] <= stake.room }
 
   claim is_accounted_for(
@@ -365,7 +367,7 @@ proof fn dealing_accounts_for_it(
   prove lines.map(line => line.id) == before.keys()
   prove grand_total(before, :share(adjustment.id)) == 0
   prove totals(order, :share(adjustment.id)).sum() == grand_total(order, :share(adjustment.id))
-  prove if shares.sum() < amount {
+  prove if shares.sum() < amount and not may_leave_room(adjustment) {
     every index in 0..covered.size {
       shares[index] == stakes[index].room and shares[index] < amount
     }
@@ -393,15 +395,20 @@ proof fn dealing_is_fair(
   require covered == adjustment.scope.positions(before.keys())
   require are_stakes(stakes, lines, adjustment, amount, covered, footings)
   require are_footings(footings, histories_of(before, earlier), adjustment.base, covered)
-  require is_fair(division.allotments_of(stakes, shares))
+  require may_leave_room(adjustment) or is_fair(division.allotments_of(stakes, shares))
+  require not is_percent_off_by_value(adjustment)
+    or is_unmoved(amount, division.allotments_of(stakes, shares))
 
   spec outcome = outcome_of_step(before, order, earlier, adjustment.id, amount - shares.sum())
-  claim is_fair(allotments(adjustment, lines, outcome))
-  claim is_proportional(allotments(adjustment, lines, outcome))
+  claim stays_on_its_lines(adjustment, lines, outcome)
+  claim may_leave_room(adjustment) or is_fair(allotments(adjustment, lines, outcome))
+  claim may_leave_room(adjustment) or is_proportional(allotments(adjustment, lines, outcome))
 
   prove lines.map(line => line.id) == before.keys()
   prove allotments(adjustment, lines, outcome) == division.allotments_of(stakes, shares)
-  division.fair_is_proportional(allotments(adjustment, lines, outcome))
+  if not may_leave_room(adjustment) {
+    division.fair_is_proportional(allotments(adjustment, lines, outcome))
+  }
 }
 
 spec fn names_unknown_line(

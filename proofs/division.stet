@@ -305,3 +305,65 @@ proof fn gaps_add_up(lines: [Allotment], rate: Rate, total: Int, whole: Int) {
 
   if lines.size > 0 { gaps_add_up(lines[..lines.size - 1], rate, total, whole) }
 }
+
+proof fn bearing_nothing_is_fair(amount: Int, stakes: [Stake], shares: [Int]) {
+  require stakes.sum(stake => stake.measure) == 0
+  require shares.size == stakes.size, every share in shares { share == 0 }
+
+  spec lines = allotments_of(stakes, shares)
+  claim is_unmoved(amount, lines) and is_fair(lines)
+
+  prove lines.map(line => line.measure) == stakes.map(stake => Int(stake.measure))
+  prove lines.sum(line => line.measure) == 0
+  prove is_fair_at(lines, Rate { cents: 0, per: 1, is_by_count: false })
+}
+
+// The `parts` divide the amount by measure, and each share is its part or its room.
+spec fn is_capped(amount: Int, stakes: [Stake], parts: [Int], shares: [Int]) -> Bool {
+  whole = stakes.sum(stake => stake.measure)
+  amount >= 0
+    and whole > 0
+    and parts.size == stakes.size
+    and shares.size == stakes.size
+    and parts.sum() == amount
+    and every at, stake in stakes {
+      is_near(parts[at], amount * stake.measure, whole) and shares[at] == min(parts[at], stake.room)
+    }
+}
+
+proof fn own_parts_are_borne(amount: Int, stakes: [Stake], parts: [Int], shares: [Int]) {
+  require is_capped(amount, stakes, parts, shares)
+  claim is_unmoved(amount, allotments_of(stakes, shares))
+  claim shares.sum() <= amount and every share in shares { share >= 0 }
+
+  lines = allotments_of(stakes, shares)
+  prove lines.map(line => line.measure) == stakes.map(stake => Int(stake.measure))
+  prove lines.sum(line => line.measure) == stakes.sum(stake => stake.measure)
+  prove are_own_parts(parts, amount, lines)
+}
+
+// Up to the whole of the measures, each line has room for its part. Past it, each is full.
+proof fn own_parts_are_fair(amount: Int, stakes: [Stake], parts: [Int], shares: [Int]) {
+  require is_capped(amount, stakes, parts, shares)
+  claim if every stake in stakes { stake.room == stake.measure } {
+    shares.sum() == min(amount, stakes.sum(stake => stake.room))
+      and is_fair(allotments_of(stakes, shares))
+  }
+
+  if every stake in stakes { stake.room == stake.measure } {
+    measures = stakes.map(stake => Int(stake.measure))
+    whole = measures.sum()
+    prove whole == stakes.sum(stake => stake.measure) and whole == stakes.sum(stake => stake.room)
+    lines = allotments_of(stakes, shares)
+    rate = Rate { cents: min(amount, whole), per: whole, is_by_count: false }
+    prove every at in 0..shares.size {
+      shares[at] == if amount <= whole { parts[at] } else { measures[at] }
+    }
+
+    prove shares == if amount <= whole { parts } else { measures }
+    prove every at in 0..lines.size { lines[at].exact(rate) == rate.cents * measures[at] }
+    rounding_adds_up(lines, rate, measures, shares)
+    prove every at in 0..lines.size { is_near(lines[at].share, lines[at].exact(rate), whole) }
+    prove is_fair_at(lines, rate)
+  }
+}

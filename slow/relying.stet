@@ -13,6 +13,7 @@ fn price(lines: [Line], adjustments: [Adjustment]) -> (Portion, Map<Text, Amount
     every at, adjustment in adjustments {
       outcome = apportion.outcome_of(result.0.lines, result.1, adjustments[..at], adjustment.id)
       apportion.is_accounted_for(adjustment, lines, outcome)
+        and apportion.stays_on_its_lines(adjustment, lines, outcome)
     }
   }
 
