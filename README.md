@@ -161,6 +161,7 @@ Of `spread`, and each adjustment that it applies, whatever its base:
 - No reduction raises a unit, no charge lowers one, and no unit outside the scope has a share.
 - No unit is below zero after any adjustment. Each lists just the shares that it has, once each and in
   order, and they add up from its value to its net.
+- Each line records the adjustments that it has a share of, in the order in which they were given.
 - A charge that a base leaves out changes neither that base nor a reduction's limits, given the line's
   other shares, and if no reduction is on that charge.
 - An order is always refused if it has a repeated id, an unknown line, a missing weight, a value without
@@ -175,6 +176,7 @@ Of `split_off`, on any portion, even a piece or one that was read back:
 - The piece and the rest add back to what was split: in quantity, value, net and the share of every
   adjustment, both line by line and as a whole. That holds of each split, so it holds of any series.
 - Between them they have just the units that there were, each with the value and the shares that it had.
+- Both keep the order of each line's adjustments.
 - For each line, the piece's value, net and shares are less than a cent from their exact part of the
   portion that it's split from. A series of splits can drift further from the original order.
 
@@ -183,6 +185,8 @@ Of `cancel`, on any portion:
   those adjustments had added to the units.
 - Afterwards no line has a share of them. The portion has the same lines, and each has the quantity, the
   value and the share of every other charge that it had. No reduction grows, or turns into a charge.
+- A line that changes keeps the order of its adjustments, and is never below zero on the way through
+  them. A reduction is only cut if the line is then at just zero, at that reduction's place.
 - What's reported as released is just what each reduction no longer takes, and is never 0.
 - It's refused exactly when an id's share is 0, and names the first.
 - If it's refused, or given no ids, it changes nothing. It always ends.
@@ -190,6 +194,7 @@ Of `cancel`, on any portion:
 Of any portion, even after a cancellation:
 - No unit's net is below zero.
 - A line's units are at most a cent apart in value, in net and in each share.
+- Each adjustment that a unit lists is in its line's order, just once.
 - `quantity()`, `value()`, `net()` and `share_of(id)` add up the units correctly, whenever they return.
 
 ## What's only tested
@@ -202,12 +207,13 @@ Of any portion, even after a cancellation:
   value with charges is too large, and accepts the others that have percentages, is tested.
 - That a whole portion's totals, `share_of` and `cancel` can't overflow. Arithmetic is checked at run
   time, so a slip there would panic and not give a wrong amount.
-- That `cancel` cuts a reduction just as far as it has to, at its place in the order of the adjustments,
-  and that each line keeps that order.
+- That units list their shares in their line's order after a cancellation. Chains of splits, saves and
+  cancellations are compared with the model, on lines near zero too.
 - That `cancel` leaves the units of the other lines as they are, and never panics.
 - That a line's runs stay few, which lines a piece and the rest list, which line and count a refused
   split names, and the words of each refusal.
-- That a saved portion reads back the same.
+- That a saved portion reads back the same, with its order, and which order is taken for text that
+  gives none.
 - That a program which imports the package can be released.
 
 ## What's checked at run time

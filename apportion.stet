@@ -125,6 +125,11 @@ pub fn spread(lines: [Line], adjustments: [Adjustment]) -> (Portion, Map<Text, A
     }
   }
 
+  // Each line records that order, of the adjustments that it has a share of.
+  claim if succeeds {
+    every _, held in result.0.lines { records_order(held, adjustments) }
+  }
+
   claim if succeeds {
     every id, cents in result.1 {
       cents > 0 and adjustments.any(adjustment => adjustment.id == id)
@@ -287,7 +292,10 @@ fn apply(
   proved require gross_of(histories_of(order, ledger.earlier))
       + (if adjustment.kind is :charge { amount } else { 0 })
     <= Int.max_value()
-  proved require every _, held in order { held.total(:share(adjustment.id)) == 0 }
+  proved require every _, held in order {
+    held.total(:share(adjustment.id)) == 0 and not held.adjustments.has(adjustment.id)
+  }
+
   proved require amount == amount_due(
     adjustment,
     order.keys(),

@@ -1,7 +1,7 @@
 // An order whose adjustments have been spread, or any piece of one.
 
 import ./amounts { Amount, Quantity }
-import ./units { Figure, Run, SavedRun, Units }
+import ./units { Figure, Run, SavedRun, Units, are_positive }
 
 // The units of each line, by the line's id.
 pub type Portion { pub readonly lines: Map<Text, Units> }
@@ -110,6 +110,22 @@ pub fn Portion.split_off(edit self, picks: [Pick]) -> Portion fails SplitError {
     }
   }
 
+  // Both keep the order of each line's adjustments.
+  claim if succeeds {
+    every line, units in result.lines {
+      (old @lines).get(line) is some(whole)
+        and @lines.get(line) is some(rest)
+        and units.keeps_order_of(whole)
+        and rest.keeps_order_of(whole)
+    }
+  }
+
+  claim if succeeds {
+    every line: Text {
+      result.lines.has(line) or @lines.get(line) == (old @lines).get(line)
+    }
+  }
+
   counts = @counts_to_take(picks)
   var piece = Map<Text, Units>()
   for line, count in counts {
@@ -134,6 +150,13 @@ pub fn Portion.split_off(edit self, picks: [Pick]) -> Portion fails SplitError {
 
     invariant every id, units in piece {
       (old @lines).get(id) is some(whole) and units.is_fair_part_of(whole)
+    }
+
+    invariant every id, units in piece {
+      (old @lines).get(id) is some(whole)
+        and @lines.get(id) is some(rest)
+        and units.keeps_order_of(whole)
+        and rest.keeps_order_of(whole)
     }
 
     piece[line] = @lines[line].split_off(count)
@@ -201,15 +224,14 @@ pub fn Portion.cancel(edit self, ids: [Text]) -> (Int, Map<Text, Amount>) fails 
     }
   }
 
-  claim if succeeds {
-    every _, cents in result.1 { cents > 0 }
-  }
+  claim if succeeds { are_positive(result.1) }
 
-  // Each line has no share of them, and keeps its quantity, its value and every other charge.
+  // Each line has no share of them, and keeps its quantity, its value and every other charge. A
+  // reduction is cut just as far as keeps the line from going below zero at its place in the order.
   claim @lines.keys() == (old @lines).keys()
   claim if succeeds {
     every at in 0..@lines.size {
-      @lines.value_at(at).is_without((old @lines).value_at(at), Set.of(ids))
+      @lines.value_at(at).is_cancelled((old @lines).value_at(at), Set.of(ids))
     }
   }
 
@@ -218,7 +240,22 @@ pub fn Portion.cancel(edit self, ids: [Text]) -> (Int, Map<Text, Amount>) fails 
   cancelled = Set.of(ids)
   net_before = @net()
   var released = Map<Text, Amount>()
+  spec before = @lines.values()
   for at in 0..@lines.size {
+    invariant @lines.keys() == (old @lines).keys() and are_positive(released)
+    invariant not ids.is_empty() or identical(self, old self)
+    invariant every done in 0..at { @lines.value_at(done).is_cancelled(before[done], cancelled) }
+    invariant every later in at..@lines.size { @lines.value_at(later) == before[later] }
+    invariant every id: Text {
+      (released.get(id) else 0)
+        == if cancelled.has(id) { 0 } else { @total(:share(id)) - (old self).total(:share(id)) }
+    }
+
+    invariant released.values().sum()
+      == @total(:net)
+        - (old self).total(:net)
+        + before[..at].sum(units => units.added_by(cancelled))
+
     if @lines.value_at(at).lists_any(cancelled) {
       @lines.value_at(at) = @lines.value_at(at).without(cancelled, edit released)
     }

@@ -182,6 +182,11 @@ pub spec fn has_history(run: Run, adjustments: [Adjustment]) -> Bool {
     and every done in 0..=adjustments.size { unit_worth_after(run, adjustments[..done]) >= 0 }
 }
 
+pub spec fn records_order(held: Units, adjustments: [Adjustment]) -> Bool {
+  held.adjustments
+    == adjustments.map(adjustment => adjustment.id).filter(id => held.total(:share(id)) != 0)
+}
+
 pub spec fn unit_worth_after(run: Run, adjustments: [Adjustment]) -> Int {
   run.value + adjustments.sum(adjustment => run.figure(:share(adjustment.id)))
 }

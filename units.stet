@@ -65,6 +65,9 @@ pub type Units {
   // The dearer units come first.
   claim rise(@runs, :net) == 0
 
+  // Each adjustment that a unit lists has one place in the order.
+  claim has_no_repeats(@adjustments) and are_among(@runs, @adjustments)
+
   claim @total(:quantity) <= Int.max_value()
   claim @total(:value) <= Int.max_value() and @total(:net) <= Int.max_value()
 
@@ -165,6 +168,7 @@ internal fn Units.adjust(edit self, adjustment: Str, amount: Int) {
 
   proof dealt_runs_have_sources(runs, before, adjustment)
   proof dealing_is_even(runs, before, adjustment)
+  proof dealing_is_listed(runs, before, @adjustments, adjustment)
   @runs = runs
   @adjustments.push(adjustment)
 }
@@ -218,6 +222,7 @@ internal fn Units.split_off(edit self, count: Quantity) -> Units {
   }
 
   claim result.is_fair_part_of(old self)
+  claim result.keeps_order_of(old self) and @keeps_order_of(old self)
 
   if count == 0 { return Units { runs: [], adjustments: [] } }
   quantity = @quantity()
@@ -263,6 +268,8 @@ internal fn Units.split_off(edit self, count: Quantity) -> Units {
   proof selection_is_even(taken, before)
   proof selection_is_even(kept, before)
   proof carrying_is_fair(taken, before, count, quantity, carry)
+  proof selection_is_listed(taken, before, @adjustments)
+  proof selection_is_listed(kept, before, @adjustments)
   piece = Units { adjustments: only_listed(@adjustments, taken), runs: taken }
   @adjustments = only_listed(@adjustments, kept)
   @runs = kept
@@ -271,8 +278,14 @@ internal fn Units.split_off(edit self, count: Quantity) -> Units {
 
 // Returns those of the adjustments that some run has a share of.
 fn only_listed(adjustments: [Text], runs: [Run]) -> List<Text> {
+  claim never panics
+  claim is_in_order(result, adjustments)
+  claim if has_no_repeats(adjustments) { has_no_repeats(result) }
+  claim if are_among(runs, adjustments) { are_among(runs, result) }
+
   if first_lists_all(runs, adjustments) { return copy adjustments }
   listed = listed_ids(runs)
+  proof filtering_keeps_order(adjustments, listed)
   adjustments.filter(id => listed.has(id))
 }
 
@@ -284,9 +297,23 @@ fn first_lists_all(runs: [Run], adjustments: [Text]) -> Bool {
 }
 
 fn listed_ids(runs: [Run]) -> Set<Text> {
+  claim every run in runs {
+    every share in run.shares { result.has(share.adjustment) }
+  }
+
   var ids = Set<Text>()
   for at, run in runs {
+    invariant every done in runs[..at] {
+      every share in done.shares { ids.has(share.adjustment) }
+    }
+
     for place, share in run.shares {
+      invariant every done in runs[..at] {
+        every each in done.shares { ids.has(each.adjustment) }
+      }
+
+      invariant every each in run.shares[..place] { ids.has(each.adjustment) }
+
       // Most are where the run before has them, and those are skipped to save hashing their ids.
       if at > 0 and runs[at - 1].shares.get(place)?.adjustment == share.adjustment { continue }
       ids.add(share.adjustment)
@@ -323,18 +350,49 @@ internal fn Units.lists_any(self, ids: Set<Text>) -> Bool {
 // take to `released`. The line's other shares are dealt again, since just dropping some from each
 // unit would leave the units uneven, or some below zero.
 internal fn Units.without(self, ids: Set<Text>, edit released: Map<Text, Amount>) -> Units {
-  claim result.is_without(self, ids)
-
-  var shares = Map.of_pairs(@adjustments.map(id => (copy id, 0)))
-  @add_shares(edit shares)
-  var units = Units.new(@quantity(), @value())
-  for id, share in shares {
-    if ids.has(id) { continue }
-    kept = max(share, -units.net())
-    if kept > share { released.get_or_insert(id, 0) += kept - share }
-    units.adjust(id, kept)
+  claim result.is_without(self, ids) and result.is_cut_to_fit(self, ids)
+  claim result.keeps_order_of(self)
+  claim every id: Text {
+    (released.get(id) else 0)
+      == ((old released).get(id) else 0)
+        + if ids.has(id) { 0 } else { result.total(:share(id)) - @total(:share(id)) }
   }
 
+  claim released.values().sum() - (old released).values().sum()
+    == result.total(:net) - @total(:net) + @added_by(ids)
+  claim if are_positive(old released) { are_positive(released) }
+
+  var shares = Map<Text, Int>()
+  @add_shares(edit shares)
+  var units = Units.new(@quantity(), @value())
+  proof dealing_again_starts(units, self, ids)
+  for at, id in @adjustments {
+    invariant is_dealt_again(units, self, ids, @adjustments[..at])
+    invariant every other: Text {
+      (released.get(other) else 0)
+        == ((old released).get(other) else 0)
+          + if @adjustments[..at].has(other) and not ids.has(other) {
+            units.total(:share(other)) - @total(:share(other))
+          } else {
+            0
+          }
+    }
+
+    invariant released.values().sum() - (old released).values().sum()
+      == units.total(:net) - @total(:value) - kept_sum(@runs, @adjustments[..at], ids)
+    invariant not are_positive(old released) or are_positive(released)
+
+    share = if ids.has(id) { 0 } else { shares.get(id) else 0 }
+    cut = max(-(units.net() + share), 0)
+    if cut > 0 { released.get_or_insert(id, 0) += cut }
+    spec before = units
+    proof next_can_be_dealt(units, self, ids, at)
+    units.adjust(id, share + cut)
+    proof dealing_again_goes_on(before, units, self, ids, at)
+  }
+
+  proof dealing_again_ends(units, self, ids)
+  proof kept_and_cancelled_add_up(@runs, @adjustments, ids)
   units
 }
 
@@ -390,6 +448,8 @@ internal fn Units.restore(saved: [SavedRun]) -> Units? {
 
 // Returns none unless an order that was saved names each adjustment of the runs once, and no other.
 fn restored_order(runs: [Run], saved: List<Text>?) -> List<Text>? {
+  claim if result is some(order) { has_no_repeats(order) and are_among(runs, order) }
+
   listed = listed_ids(runs)
   first_seen = listed.keys()
   if saved is none and first_lists_all(runs, first_seen) { return first_seen }
@@ -460,12 +520,14 @@ spec fn alike_in(runs: [Run], unit: Run) -> Int {
 
 pub spec fn Units.is_unadjusted(self) -> Bool {
   @total(:net) == @total(:value)
+    and @adjustments.is_empty()
     and (every run in @runs { run.shares.is_empty() })
     and every id: Text { @total(:share(id)) == 0 }
 }
 
 pub spec fn Units.can_take(self, adjustment: Str, amount: Int) -> Bool {
   @total(:share(adjustment)) == 0
+    and not @adjustments.any(id => id == adjustment)
     and 0 <= @total(:net) + amount <= Int.max_value()
     and (@total(:quantity) > 0 or amount == 0)
 }
@@ -477,9 +539,45 @@ pub spec fn Units.is_adjusted(self, was: Units, adjustment: Str) -> Bool {
     any source in was.runs { run.is_adjusted(source, adjustment) }
   }
 
-  has_sources and every figure: Figure {
+  is_last = if @total(:net) == was.total(:net) {
+    @adjustments == was.adjustments
+  } else {
+    is_added(@adjustments, was.adjustments, adjustment)
+  }
+
+  has_sources and is_last and every figure: Figure {
     @total(figure) == was.total(figure) + figure.part_of(adjustment, @total(:net) - was.total(:net))
   }
+}
+
+// Whether `ids` are those of `was`, and then this one.
+pub spec fn is_added(ids: [Text], was: [Text], id: Str) -> Bool {
+  ids.last() is some(added) and ids == was + [added] and added == id
+}
+
+pub spec fn has_no_repeats(ids: [Text]) -> Bool {
+  opaque
+  every second in 0..ids.size {
+    every first in 0..second { ids[first] != ids[second] }
+  }
+}
+
+// Whether every share that the runs list is of one of these adjustments.
+pub spec fn are_among(runs: [Run], ids: [Text]) -> Bool {
+  opaque
+  every run in runs {
+    every share in run.shares { ids.has(share.adjustment) }
+  }
+}
+
+// Whether these units have some of the adjustments of `was`, in the same order.
+pub spec fn Units.keeps_order_of(self, was: Units) -> Bool {
+  is_in_order(@adjustments, was.adjustments)
+}
+
+pub spec fn is_in_order(ids: [Text], all: [Text]) -> Bool {
+  opaque
+  ids == all.filter(id => ids.has(id))
 }
 
 // What the adjustments that have these ids add to the units.
@@ -489,6 +587,12 @@ pub spec fn Units.added_by(self, ids: Set<Text>) -> Int {
 
 pub spec fn sum_for_any(shares: [Share], ids: Set<Text>) -> Int {
   shares.sum(share => if ids.has(share.adjustment) { share.amount } else { 0 })
+}
+
+// Whether these are the units of `was`, once these adjustments have been cancelled. A line that had
+// no share of them may be left just as it was.
+pub spec fn Units.is_cancelled(self, was: Units, ids: Set<Text>) -> Bool {
+  @is_without(was, ids) and (self == was or (@is_cut_to_fit(was, ids) and @keeps_order_of(was)))
 }
 
 // Whether these are the units of `was`, with no share of these adjustments. They have the same of
@@ -501,6 +605,27 @@ pub spec fn Units.is_without(self, was: Units, ids: Set<Text>) -> Bool {
       had = was.total(:share(id))
       if ids.has(id) { share == 0 } else { had <= share <= max(had, 0) }
     }
+}
+
+// Going through the adjustments in the order of `was`, the line is never below zero. It's at just
+// zero after any that stays with less than it had.
+pub spec fn Units.is_cut_to_fit(self, was: Units, ids: Set<Text>) -> Bool {
+  opaque
+  every at, id in was.adjustments { @fits_at(was, ids, id, was.adjustments[..at + 1]) }
+}
+
+pub spec fn Units.fits_at(self, was: Units, ids: Set<Text>, id: Text, so_far: [Text]) -> Bool {
+  is_cut = not ids.has(id) and @total(:share(id)) != was.total(:share(id))
+  if is_cut { @worth_with(so_far) == 0 } else { @worth_with(so_far) >= 0 }
+}
+
+// The units' value, with their shares of just these adjustments.
+pub spec fn Units.worth_with(self, ids: [Text]) -> Int {
+  @total(:value) + ids.sum(id => @total(:share(id)))
+}
+
+pub spec fn are_positive(amounts: Map<Text, Amount>) -> Bool {
+  every _, cents in amounts { cents > 0 }
 }
 
 // A saved unit's value with all of its charges.

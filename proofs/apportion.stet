@@ -28,6 +28,7 @@ spec fn is_right(adjustment: Adjustment, lines: [Line], outcome: Outcome) -> Boo
 spec fn is_adjusted_by(held: Units, done: [Adjustment]) -> Bool {
   opaque
   held.total(:net) == worth_after(held, done)
+    and records_order(held, done)
     and (every run in held.runs { has_history(run, done) })
     and every id: Text { has_id(done, id) or held.total(:share(id)) == 0 }
 }
@@ -92,6 +93,7 @@ proof fn line_goes_on(was: Units, held: Units, done: [Adjustment], next: Adjustm
   claim is_adjusted_by(held, done + [next])
 
   worth_stays(was, held, done, next.id)
+  order_goes_on(was, held, done, next)
   prove every run in held.runs { has_history(run, done + [next]) } by {
     prove every source in was.runs {
       if run.is_adjusted(source, next.id) { has_history(run, done + [next]) }
@@ -100,6 +102,17 @@ proof fn line_goes_on(was: Units, held: Units, done: [Adjustment], next: Adjustm
       history_goes_on(source, run, done, next)
     }
   }
+}
+
+proof fn order_goes_on(was: Units, held: Units, done: [Adjustment], next: Adjustment) {
+  require records_order(was, done), held.is_adjusted(was, next.id), not has_id(done, next.id)
+  require was.total(:share(next.id)) == 0
+  claim records_order(held, done + [next])
+
+  ids = done.map(adjustment => adjustment.id)
+  prove (done + [next]).map(adjustment => adjustment.id) == ids + [next.id]
+  prove held.total(:share(next.id)) == held.total(:net) - was.total(:net)
+  filter_same(ids, id => held.total(:share(id)) != 0, id => was.total(:share(id)) != 0)
 }
 
 proof fn history_goes_on(was: Run, run: Run, done: [Adjustment], next: Adjustment) {

@@ -295,24 +295,10 @@ spec fn has_added(
   count: Int,
   shares: [Share],
 ) -> Bool {
-  (every id: Text {
+  every id: Text {
     (totals.get(id) else 0)
       == (was.get(id) else 0) + total_of(runs, :share(id)) + count * sum_for(shares, id)
-  })
-    and every ids: Set<Text> {
-      kept_sum(totals.entry_list(), ids)
-        == kept_sum(was.entry_list(), ids)
-          + runs.sum(run => run.count * shares_but(run.shares, ids))
-          + count * shares_but(shares, ids)
-    }
-}
-
-spec fn shares_but(shares: [Share], ids: Set<Text>) -> Int {
-  shares.sum(share => if ids.has(share.adjustment) { 0 } else { share.amount })
-}
-
-spec fn kept_sum(totals: [MapEntry<Text, Int>], ids: Set<Text>) -> Int {
-  totals.sum(total => if ids.has(total.key) { 0 } else { total.value })
+  }
 }
 
 proof fn unlisted_have_no_share(runs: [Run], ids: Set<Text>) {
@@ -325,13 +311,196 @@ proof fn unlisted_have_no_share(runs: [Run], ids: Set<Text>) {
   if runs.size > 0 { unlisted_have_no_share(runs[..runs.size - 1], ids) }
 }
 
-proof fn kept_and_cancelled_add_up(runs: [Run], ids: Set<Text>) {
-  claim runs.sum(run => run.count * shares_but(run.shares, ids))
-      + runs.sum(run => run.count * sum_for_any(run.shares, ids))
+proof fn dealing_is_listed(runs: [Run], before: [Run], was: [Text], adjustment: Str) {
+  require has_no_repeats(was), are_among(before, was), not was.any(id => id == adjustment)
+  require every run in runs {
+    any source in before { run.is_adjusted(source, adjustment) }
+  }
+
+  claim every ids: List<Text> {
+    if is_added(ids, was, adjustment) { has_no_repeats(ids) and are_among(runs, ids) }
+  }
+}
+
+proof fn selection_is_listed(runs: [Run], all: [Run], ids: [Text]) {
+  require is_selection(runs, all), are_among(all, ids)
+  decreases all.size
+  claim are_among(runs, ids)
+
+  if runs.size > 0 {
+    earlier = all[..all.size - 1]
+    part = if is_selection(runs, earlier) { runs } else { runs[..runs.size - 1] }
+    selection_is_listed(part, earlier, ids)
+  }
+}
+
+proof fn filtering_keeps_order(all: [Text], kept: Set<Text>) {
+  spec ids = all.filter(id => kept.has(id))
+  claim is_in_order(ids, all)
+  claim if has_no_repeats(all) { has_no_repeats(ids) }
+
+  filter_same(all, id => kept.has(id), id => ids.has(id))
+  if all.size > 0 { filtering_keeps_order(all[..all.size - 1], kept) }
+}
+
+// An adjustment that isn't in the order has no share.
+proof fn others_have_no_share(runs: [Run], ids: [Text], id: Text) {
+  require are_among(runs, ids), not ids.has(id)
+  claim total_of(runs, :share(id)) == 0
+
+  prove every run in runs { sum_for(run.shares, id) == 0 }
+}
+
+// The units are the line `was`, dealt the adjustments that are `done` again, without these ids.
+spec fn is_dealt_again(units: Units, was: Units, ids: Set<Text>, done: [Text]) -> Bool {
+  opaque
+  units.total(:quantity) == was.total(:quantity)
+    and units.total(:value) == was.total(:value)
+    and units.total(:net) == units.worth_with(done)
+    and units.adjustments == done.filter(id => units.total(:share(id)) != 0)
+    and (every at, id in done { units.fits_at(was, ids, id, done[..at + 1]) })
+    and every id: Text {
+      share = units.total(:share(id))
+      had = was.total(:share(id))
+      if ids.has(id) or not done.has(id) { share == 0 } else { had <= share <= max(had, 0) }
+    }
+}
+
+proof fn dealing_again_starts(units: Units, was: Units, ids: Set<Text>) {
+  require units.is_unadjusted()
+  require units.total(:quantity) == was.total(:quantity), units.total(:value) == was.total(:value)
+  claim is_dealt_again(units, was, ids, was.adjustments[..0])
+}
+
+proof fn next_can_be_dealt(units: Units, was: Units, ids: Set<Text>, at: Int) {
+  require 0 <= at < was.adjustments.size, is_dealt_again(units, was, ids, was.adjustments[..at])
+
+  spec id = was.adjustments[at]
+  claim not was.adjustments[..at].has(id)
+  claim units.total(:share(id)) == 0 and not units.adjustments.has(id)
+  claim units.total(:quantity) > 0 or was.total(:share(id)) == 0
+  claim units.total(:net) >= 0
+
+  net_is_not_negative(units)
+  prove has_no_repeats(was.adjustments)
+  prove was.total(:quantity) > 0 or was.runs.is_empty()
+}
+
+proof fn dealing_again_goes_on(before: Units, units: Units, was: Units, ids: Set<Text>, at: Int) {
+  require 0 <= at < was.adjustments.size, is_dealt_again(before, was, ids, was.adjustments[..at])
+
+  spec id = was.adjustments[at]
+  spec share = if ids.has(id) { 0 } else { was.total(:share(id)) }
+
+  require units.is_adjusted(before, id), units.total(:net) == max(before.total(:net) + share, 0)
+
+  claim is_dealt_again(units, was, ids, was.adjustments[..at + 1])
+
+  done = was.adjustments[..at]
+  next = was.adjustments[..at + 1]
+  next_can_be_dealt(before, was, ids, at)
+  prove next == done + [id]
+  prove units.total(:value) == before.total(:value)
+  prove units.total(:quantity) == before.total(:quantity)
+  prove units.total(:share(id)) == units.total(:net) - before.total(:net)
+  prove every other: Text {
+    other == id or units.total(:share(other)) == before.total(:share(other))
+  }
+
+  prove every count in 0..=at {
+    units.worth_with(done[..count]) == before.worth_with(done[..count])
+  } by {
+    sum_same(done[..count], each => units.total(:share(each)), each => before.total(:share(each)))
+  }
+
+  prove units.worth_with(done) == before.worth_with(done)
+  prove units.total(:net) == units.worth_with(next)
+  filter_same(done, each => units.total(:share(each)) != 0, each => before.total(:share(each)) != 0)
+  prove units.adjustments == next.filter(each => units.total(:share(each)) != 0)
+  prove every place in 0..next.size { units.fits_at(was, ids, next[place], next[..place + 1]) } by {
+    if place < at {
+      prove next[..place + 1] == done[..place + 1]
+      prove before.fits_at(was, ids, done[place], done[..place + 1])
+    }
+  }
+}
+
+proof fn dealing_again_ends(units: Units, was: Units, ids: Set<Text>) {
+  require is_dealt_again(units, was, ids, was.adjustments)
+  claim units.is_without(was, ids) and units.is_cut_to_fit(was, ids) and units.keeps_order_of(was)
+  claim every id: Text {
+    was.adjustments.has(id) or (was.total(:share(id)) == 0 and units.total(:share(id)) == 0)
+  }
+
+  prove every id: Text {
+    if not was.adjustments.has(id) { was.total(:share(id)) == 0 }
+  } by {
+    others_have_no_share(was.runs, was.adjustments, id)
+  }
+
+  filter_same(was.adjustments, id => units.total(:share(id)) != 0, id => units.adjustments.has(id))
+}
+
+// What the runs have of those of the `adjustments` that aren't cancelled.
+spec fn kept_sum(runs: [Run], adjustments: [Text], ids: Set<Text>) -> Int {
+  adjustments.sum(id => if ids.has(id) { 0 } else { total_of(runs, :share(id)) })
+}
+
+spec fn kept_in(shares: [Share], adjustments: [Text], ids: Set<Text>) -> Int {
+  adjustments.sum(id => if ids.has(id) { 0 } else { sum_for(shares, id) })
+}
+
+proof fn kept_and_cancelled_add_up(runs: [Run], adjustments: [Text], ids: Set<Text>) {
+  require has_no_repeats(adjustments), are_among(runs, adjustments)
+  claim kept_sum(runs, adjustments, ids) + runs.sum(run => run.count * sum_for_any(run.shares, ids))
     == total_of(runs, :net) - total_of(runs, :value)
 
   if runs.last() is some(run) {
-    kept_and_cancelled_add_up(runs[..runs.size - 1], ids)
-    prove shares_but(run.shares, ids) + sum_for_any(run.shares, ids) == run.net - run.value
+    kept_and_cancelled_add_up(runs[..runs.size - 1], adjustments, ids)
+    last_run_adds_its_shares(runs, adjustments, ids)
+    shares_are_kept_or_cancelled(run.shares, adjustments, ids)
+    prove kept_in(run.shares, adjustments, ids) + sum_for_any(run.shares, ids)
+      == run.net - run.value
+  }
+}
+
+proof fn last_run_adds_its_shares(runs: [Run], adjustments: [Text], ids: Set<Text>) {
+  require runs.size > 0
+
+  spec run = runs[runs.size - 1]
+  claim kept_sum(runs, adjustments, ids)
+    == kept_sum(runs[..runs.size - 1], adjustments, ids)
+      + run.count * kept_in(run.shares, adjustments, ids)
+
+  if adjustments.size > 0 {
+    last_run_adds_its_shares(runs, adjustments[..adjustments.size - 1], ids)
+  }
+}
+
+proof fn shares_are_kept_or_cancelled(shares: [Share], adjustments: [Text], ids: Set<Text>) {
+  require has_no_repeats(adjustments), every share in shares { adjustments.has(share.adjustment) }
+  claim kept_in(shares, adjustments, ids) + sum_for_any(shares, ids)
+    == shares.sum(share => share.amount)
+
+  if shares.size > 0 {
+    shares_are_kept_or_cancelled(shares[..shares.size - 1], adjustments, ids)
+    last_share_counts_once(shares, adjustments, ids)
+  }
+}
+
+proof fn last_share_counts_once(shares: [Share], adjustments: [Text], ids: Set<Text>) {
+  require shares.size > 0, has_no_repeats(adjustments)
+
+  spec share = shares[shares.size - 1]
+  claim kept_in(shares, adjustments, ids)
+    == kept_in(shares[..shares.size - 1], adjustments, ids)
+      + if adjustments.has(share.adjustment) and not ids.has(share.adjustment) {
+        share.amount
+      } else {
+        0
+      }
+
+  if adjustments.size > 0 {
+    last_share_counts_once(shares, adjustments[..adjustments.size - 1], ids)
   }
 }

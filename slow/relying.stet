@@ -47,6 +47,10 @@ fn price(lines: [Line], adjustments: [Adjustment]) -> (Portion, Map<Text, Amount
     }
   }
 
+  claim if succeeds {
+    every _, held in result.0.lines { apportion.records_order(held, adjustments) }
+  }
+
   apportion.spread(lines, adjustments)
 }
 
@@ -81,6 +85,12 @@ fn take_back(edit order: Portion, picks: [Pick]) -> Portion {
     }
   }
 
+  claim if succeeds {
+    every line, units in result.lines {
+      (old order).lines.get(line) is some(whole) and units.keeps_order_of(whole)
+    }
+  }
+
   order.split_off(picks)
 }
 
@@ -102,7 +112,7 @@ fn give_back(edit order: Portion, ids: [Text]) -> (Int, Map<Text, Amount>) {
 
   claim if succeeds {
     every at in 0..order.lines.size {
-      order.lines.value_at(at).is_without((old order).lines.value_at(at), Set.of(ids))
+      order.lines.value_at(at).is_cancelled((old order).lines.value_at(at), Set.of(ids))
     }
   }
 
