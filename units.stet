@@ -92,10 +92,8 @@ pub fn Units.quantity(self) -> Quantity {
   claim result == @total(:quantity)
   claim never panics
 
-  prove every done in 0..=@runs.size {
-    0 <= @runs[..done].sum(run => run.count) <= @total(:quantity)
-  }
-
+  // No partial sum overflows.
+  proof partial_sums_fit(@runs)
   @runs.sum(run => run.count)
 }
 
@@ -104,10 +102,8 @@ pub fn Units.value(self) -> Amount {
   claim result == @total(:value)
   claim never panics
 
-  prove every done in 0..=@runs.size {
-    0 <= @runs[..done].sum(run => run.count * run.value) <= @total(:value)
-  }
-
+  // No partial sum overflows.
+  proof partial_sums_fit(@runs)
   @runs.sum(run => run.count * run.value)
 }
 
@@ -116,10 +112,8 @@ pub fn Units.net(self) -> Amount {
   claim result == @total(:net)
   claim never panics
 
-  prove every done in 0..=@runs.size {
-    0 <= @runs[..done].sum(run => run.count * run.net) <= @total(:net)
-  }
-
+  // No partial sum overflows.
+  proof partial_sums_fit(@runs)
   @runs.sum(run => run.count * run.net)
 }
 

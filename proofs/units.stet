@@ -279,6 +279,23 @@ proof fn parts_fit(taken: [Run], kept: [Run], all: [Run]) {
   claim max(total_of(taken, :net), total_of(kept, :net)) <= total_of(all, :net)
 }
 
+proof fn partial_sums_fit(runs: [Run]) {
+  claim every done in 0..=runs.size {
+    0 <= runs[..done].sum(run => run.count) <= total_of(runs, :quantity)
+  }
+
+  claim every done in 0..=runs.size {
+    0 <= runs[..done].sum(run => run.count * run.value) <= total_of(runs, :value)
+  }
+
+  claim every done in 0..=runs.size {
+    0 <= runs[..done].sum(run => run.count * run.net) <= total_of(runs, :net)
+  }
+
+  // This names the claim on Run, which a search doesn't always find.
+  prove every run in runs { run.net >= 0 }
+}
+
 pub proof fn net_is_not_negative(units: Units) {
   claim units.total(:net) >= 0
 
