@@ -168,6 +168,9 @@ pub fn spread(lines: [Line], adjustments: [Adjustment]) -> (Portion, Map<Text, A
     left = apply(edit order, edit ledger, lines, adjustment, amount)
     if left > 0 { unused[adjustment.id] = left }
     proof gross_grows_by_charges(before, order, lines, adjustments[..done], adjustment, left)
+
+    // Without this step, only the longer search finds that the order still has its lines.
+    proof lines_stay(before, order, lines, adjustment.id)
     proof sense_goes_on(lines, adjustments[..done], adjustment)
     proof spreading_goes_on(
       before,

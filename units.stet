@@ -279,7 +279,6 @@ fn only_listed(adjustments: [Text], runs: [Run]) -> List<Text> {
 
   if first_lists_all(runs, adjustments) { return copy adjustments }
   listed = listed_ids(runs)
-  proof filtering_keeps_order(adjustments, listed)
   adjustments.filter(id => listed.has(id))
 }
 

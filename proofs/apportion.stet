@@ -111,7 +111,6 @@ proof fn order_goes_on(was: Units, held: Units, done: [Adjustment], next: Adjust
 
   ids = done.map(adjustment => adjustment.id)
   prove (done + [next]).map(adjustment => adjustment.id) == ids + [next.id]
-  prove held.total(:share(next.id)) == held.total(:net) - was.total(:net)
   filter_same(ids, id => held.total(:share(id)) != 0, id => was.total(:share(id)) != 0)
 }
 
@@ -234,6 +233,11 @@ proof fn accounting_harms_no_unit(
     prove outcome.shares[at] == held.total(figure) and lines[at].id == order.key_at(at)
     units.unit_follows_its_line(held, run, figure)
   }
+}
+
+proof fn lines_stay(before: Map<Text, Units>, order: Map<Text, Units>, lines: [Line], id: Text) {
+  require holds_lines(before, lines), is_adjusted(order, before, id)
+  claim holds_lines(order, lines)
 }
 
 proof fn worths_stay(

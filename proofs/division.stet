@@ -313,8 +313,6 @@ proof fn bearing_nothing_is_fair(amount: Int, stakes: [Stake], shares: [Int]) {
   spec lines = allotments_of(stakes, shares)
   claim is_unmoved(amount, lines) and is_fair(lines)
 
-  prove lines.map(line => line.measure) == stakes.map(stake => Int(stake.measure))
-  prove lines.sum(line => line.measure) == 0
   prove is_fair_at(lines, Rate { cents: 0, per: 1, is_by_count: false })
 }
 
@@ -338,8 +336,6 @@ proof fn own_parts_are_borne(amount: Int, stakes: [Stake], parts: [Int], shares:
 
   lines = allotments_of(stakes, shares)
   prove lines.map(line => line.measure) == stakes.map(stake => Int(stake.measure))
-  prove lines.sum(line => line.measure) == stakes.sum(stake => stake.measure)
-  prove are_own_parts(parts, amount, lines)
 }
 
 // Up to the whole of the measures, each line has room for its part. Past it, each is full.
@@ -363,7 +359,5 @@ proof fn own_parts_are_fair(amount: Int, stakes: [Stake], parts: [Int], shares: 
     prove shares == if amount <= whole { parts } else { measures }
     prove every at in 0..lines.size { lines[at].exact(rate) == rate.cents * measures[at] }
     rounding_adds_up(lines, rate, measures, shares)
-    prove every at in 0..lines.size { is_near(lines[at].share, lines[at].exact(rate), whole) }
-    prove is_fair_at(lines, rate)
   }
 }

@@ -144,6 +144,8 @@ proof fn rise_after_dealing(runs: [Run], before: [Run], adjustment: Str, figure:
 
     // The last step is between these two runs.
     adjusting_adds_a_share(runs[runs.size - 1], before[before.size - 1], adjustment, figure)
+
+    // This is the first of the two.
     adjusting_adds_a_share(earlier[earlier.size - 1], source[source.size - 1], adjustment, figure)
   }
 }
@@ -351,21 +353,10 @@ proof fn selection_is_listed(runs: [Run], all: [Run], ids: [Text]) {
   }
 }
 
-proof fn filtering_keeps_order(all: [Text], kept: Set<Text>) {
-  spec ids = all.filter(id => kept.has(id))
-  claim is_in_order(ids, all)
-  claim if has_no_repeats(all) { has_no_repeats(ids) }
-
-  filter_same(all, id => kept.has(id), id => ids.has(id))
-  if all.size > 0 { filtering_keeps_order(all[..all.size - 1], kept) }
-}
-
 // An adjustment that isn't in the order has no share.
 proof fn others_have_no_share(runs: [Run], ids: [Text], id: Text) {
   require are_among(runs, ids), not ids.has(id)
   claim total_of(runs, :share(id)) == 0
-
-  prove every run in runs { sum_for(run.shares, id) == 0 }
 }
 
 // The units are the line `was`, dealt the adjustments that are `done` again, without these ids.
@@ -397,10 +388,6 @@ proof fn next_can_be_dealt(units: Units, was: Units, ids: Set<Text>, at: Int) {
   claim units.total(:share(id)) == 0 and not units.adjustments.has(id)
   claim units.total(:quantity) > 0 or was.total(:share(id)) == 0
   claim units.total(:net) >= 0
-
-  net_is_not_negative(units)
-  prove has_no_repeats(was.adjustments)
-  prove was.total(:quantity) > 0 or was.runs.is_empty()
 }
 
 proof fn dealing_again_goes_on(before: Units, units: Units, was: Units, ids: Set<Text>, at: Int) {
@@ -416,8 +403,6 @@ proof fn dealing_again_goes_on(before: Units, units: Units, was: Units, ids: Set
   done = was.adjustments[..at]
   next = was.adjustments[..at + 1]
   next_can_be_dealt(before, was, ids, at)
-  prove next == done + [id]
-  prove units.total(:value) == before.total(:value)
   prove units.total(:quantity) == before.total(:quantity)
   prove units.total(:share(id)) == units.total(:net) - before.total(:net)
   prove every other: Text {
@@ -426,20 +411,12 @@ proof fn dealing_again_goes_on(before: Units, units: Units, was: Units, ids: Set
 
   prove every count in 0..=at {
     units.worth_with(done[..count]) == before.worth_with(done[..count])
-  } by {
-    sum_same(done[..count], each => units.total(:share(each)), each => before.total(:share(each)))
   }
 
   prove units.worth_with(done) == before.worth_with(done)
-  prove units.total(:net) == units.worth_with(next)
   filter_same(done, each => units.total(:share(each)) != 0, each => before.total(:share(each)) != 0)
   prove units.adjustments == next.filter(each => units.total(:share(each)) != 0)
-  prove every place in 0..next.size { units.fits_at(was, ids, next[place], next[..place + 1]) } by {
-    if place < at {
-      prove next[..place + 1] == done[..place + 1]
-      prove before.fits_at(was, ids, done[place], done[..place + 1])
-    }
-  }
+  prove every place in 0..next.size { units.fits_at(was, ids, next[place], next[..place + 1]) }
 }
 
 proof fn dealing_again_ends(units: Units, was: Units, ids: Set<Text>) {
@@ -476,8 +453,6 @@ proof fn kept_and_cancelled_add_up(runs: [Run], adjustments: [Text], ids: Set<Te
     kept_and_cancelled_add_up(runs[..runs.size - 1], adjustments, ids)
     last_run_adds_its_shares(runs, adjustments, ids)
     shares_are_kept_or_cancelled(run.shares, adjustments, ids)
-    prove kept_in(run.shares, adjustments, ids) + sum_for_any(run.shares, ids)
-      == run.net - run.value
   }
 }
 
