@@ -360,7 +360,7 @@ internal fn Units.without(self, ids: Set<Text>, edit released: Map<Text, Amount>
   var units = Units.new(@quantity(), @value())
   proof dealing_again_starts(units, self, ids)
   for at, id in @adjustments {
-    invariant is_dealt_again(units, self, ids, @adjustments[..at])
+    invariant is_dealt_again(units, self, ids, at)
     invariant every other: Text {
       (released.get(other) else 0)
         == ((old released).get(other) else 0)
@@ -372,7 +372,7 @@ internal fn Units.without(self, ids: Set<Text>, edit released: Map<Text, Amount>
     }
 
     invariant released.values().sum() - (old released).values().sum()
-      == units.total(:net) - @total(:value) - kept_sum(@runs, @adjustments[..at], ids)
+      == units.total(:net) - @total(:value) - kept_sum(@runs, self, at, ids)
     invariant not are_positive(old released) or are_positive(released)
 
     share = if ids.has(id) { 0 } else { shares.get(id) else 0 }
@@ -385,7 +385,7 @@ internal fn Units.without(self, ids: Set<Text>, edit released: Map<Text, Amount>
   }
 
   proof dealing_again_ends(units, self, ids)
-  proof kept_and_cancelled_add_up(@runs, @adjustments, ids)
+  proof kept_and_cancelled_add_up(@runs, self, ids)
   units
 }
 
@@ -604,17 +604,19 @@ pub spec fn Units.is_without(self, was: Units, ids: Set<Text>) -> Bool {
 // zero after any that stays with less than it had.
 pub spec fn Units.is_cut_to_fit(self, was: Units, ids: Set<Text>) -> Bool {
   opaque
-  every at, id in was.adjustments { @fits_at(was, ids, id, was.adjustments[..at + 1]) }
+  every at in 0..was.adjustments.size { @fits_at(was, ids, at) }
 }
 
-pub spec fn Units.fits_at(self, was: Units, ids: Set<Text>, id: Text, so_far: [Text]) -> Bool {
+pub spec fn Units.fits_at(self, was: Units, ids: Set<Text>, at: Int) -> Bool {
+  id = was.adjustments.get(at) else return false
   is_cut = not ids.has(id) and @total(:share(id)) != was.total(:share(id))
-  if is_cut { @worth_with(so_far) == 0 } else { @worth_with(so_far) >= 0 }
+  if is_cut { @worth_after(was, at + 1) == 0 } else { @worth_after(was, at + 1) >= 0 }
 }
 
-// The units' value, with their shares of just these adjustments.
-pub spec fn Units.worth_with(self, ids: [Text]) -> Int {
-  @total(:value) + ids.sum(id => @total(:share(id)))
+// The units' value, with their shares of the first `count` adjustments of `was`.
+pub spec fn Units.worth_after(self, was: Units, count: Int) -> Int {
+  if not 0 < count <= was.adjustments.size { return @total(:value) }
+  @worth_after(was, count - 1) + @total(:share(was.adjustments[count - 1]))
 }
 
 pub spec fn are_positive(amounts: Map<Text, Amount>) -> Bool {

@@ -422,7 +422,15 @@ proof fn dealing_is_fair(
   claim may_leave_room(adjustment) or is_proportional(allotments(adjustment, lines, outcome))
 
   prove lines.map(line => line.id) == before.keys()
-  prove allotments(adjustment, lines, outcome) == division.allotments_of(stakes, shares)
+  found = allotments(adjustment, lines, outcome)
+  dealt = division.allotments_of(stakes, shares)
+
+  // An importer's proof needs the allotments to be compared one by one.
+  prove found.size == covered.size and dealt.size == covered.size
+
+  // This is that comparison.
+  prove every index in 0..covered.size { found[index] == dealt[index] }
+  prove found == dealt
   if not may_leave_room(adjustment) {
     division.fair_is_proportional(allotments(adjustment, lines, outcome))
   }

@@ -354,19 +354,23 @@ proof fn selection_is_listed(runs: [Run], all: [Run], ids: [Text]) {
 }
 
 // An adjustment that isn't in the order has no share.
-proof fn others_have_no_share(runs: [Run], ids: [Text], id: Text) {
-  require are_among(runs, ids), not ids.has(id)
-  claim total_of(runs, :share(id)) == 0
+proof fn others_have_no_share(runs: [Run], line: Units) {
+  require are_among(runs, line.adjustments)
+  claim every id: Text { line.adjustments.has(id) or total_of(runs, :share(id)) == 0 }
+
+  if runs.size > 0 { others_have_no_share(runs[..runs.size - 1], line) }
 }
 
-// The units are the line `was`, dealt the adjustments that are `done` again, without these ids.
-spec fn is_dealt_again(units: Units, was: Units, ids: Set<Text>, done: [Text]) -> Bool {
+// The units are the line `was`, dealt its first `count` adjustments again, without these ids.
+spec fn is_dealt_again(units: Units, was: Units, ids: Set<Text>, count: Int) -> Bool {
   opaque
+  if not 0 <= count <= was.adjustments.size { return false }
+  done = was.adjustments[..count]
   units.total(:quantity) == was.total(:quantity)
     and units.total(:value) == was.total(:value)
-    and units.total(:net) == units.worth_with(done)
+    and units.total(:net) == units.worth_after(was, count)
     and units.adjustments == done.filter(id => units.total(:share(id)) != 0)
-    and (every at, id in done { units.fits_at(was, ids, id, done[..at + 1]) })
+    and (every at in 0..count { units.fits_at(was, ids, at) })
     and every id: Text {
       share = units.total(:share(id))
       had = was.total(:share(id))
@@ -377,11 +381,11 @@ spec fn is_dealt_again(units: Units, was: Units, ids: Set<Text>, done: [Text]) -
 proof fn dealing_again_starts(units: Units, was: Units, ids: Set<Text>) {
   require units.is_unadjusted()
   require units.total(:quantity) == was.total(:quantity), units.total(:value) == was.total(:value)
-  claim is_dealt_again(units, was, ids, was.adjustments[..0])
+  claim is_dealt_again(units, was, ids, 0)
 }
 
 proof fn next_can_be_dealt(units: Units, was: Units, ids: Set<Text>, at: Int) {
-  require 0 <= at < was.adjustments.size, is_dealt_again(units, was, ids, was.adjustments[..at])
+  require 0 <= at < was.adjustments.size, is_dealt_again(units, was, ids, at)
 
   spec id = was.adjustments[at]
   claim not was.adjustments[..at].has(id)
@@ -391,108 +395,116 @@ proof fn next_can_be_dealt(units: Units, was: Units, ids: Set<Text>, at: Int) {
 }
 
 proof fn dealing_again_goes_on(before: Units, units: Units, was: Units, ids: Set<Text>, at: Int) {
-  require 0 <= at < was.adjustments.size, is_dealt_again(before, was, ids, was.adjustments[..at])
+  require 0 <= at < was.adjustments.size, is_dealt_again(before, was, ids, at)
 
   spec id = was.adjustments[at]
   spec share = if ids.has(id) { 0 } else { was.total(:share(id)) }
 
   require units.is_adjusted(before, id), units.total(:net) == max(before.total(:net) + share, 0)
 
-  claim is_dealt_again(units, was, ids, was.adjustments[..at + 1])
+  claim is_dealt_again(units, was, ids, at + 1)
 
   done = was.adjustments[..at]
-  next = was.adjustments[..at + 1]
   next_can_be_dealt(before, was, ids, at)
+  prove units.total(:value) == before.total(:value)
   prove units.total(:quantity) == before.total(:quantity)
   prove units.total(:share(id)) == units.total(:net) - before.total(:net)
   prove every other: Text {
     other == id or units.total(:share(other)) == before.total(:share(other))
   }
 
-  prove every count in 0..=at {
-    units.worth_with(done[..count]) == before.worth_with(done[..count])
+  earlier_worths_stay(before, units, was, at)
+  prove units.total(:net) == units.worth_after(was, at + 1)
+  filter_same(done, each => units.total(:share(each)) != 0, each => before.total(:share(each)) != 0)
+  prove units.adjustments
+    == was.adjustments[..at + 1].filter(each => units.total(:share(each)) != 0)
+  prove every place in 0..at + 1 { units.fits_at(was, ids, place) }
+}
+
+proof fn earlier_worths_stay(before: Units, units: Units, was: Units, count: Int) {
+  require 0 <= count <= was.adjustments.size, units.total(:value) == before.total(:value)
+  require every at in 0..count {
+    units.total(:share(was.adjustments[at])) == before.total(:share(was.adjustments[at]))
   }
 
-  prove units.worth_with(done) == before.worth_with(done)
-  filter_same(done, each => units.total(:share(each)) != 0, each => before.total(:share(each)) != 0)
-  prove units.adjustments == next.filter(each => units.total(:share(each)) != 0)
-  prove every place in 0..next.size { units.fits_at(was, ids, next[place], next[..place + 1]) }
+  claim every done in 0..=count {
+    units.worth_after(was, done) == before.worth_after(was, done)
+  }
+
+  if count > 0 { earlier_worths_stay(before, units, was, count - 1) }
 }
 
 proof fn dealing_again_ends(units: Units, was: Units, ids: Set<Text>) {
-  require is_dealt_again(units, was, ids, was.adjustments)
+  require is_dealt_again(units, was, ids, was.adjustments.size)
   claim units.is_without(was, ids) and units.is_cut_to_fit(was, ids) and units.keeps_order_of(was)
   claim every id: Text {
     was.adjustments.has(id) or (was.total(:share(id)) == 0 and units.total(:share(id)) == 0)
   }
 
-  prove every id: Text {
-    if not was.adjustments.has(id) { was.total(:share(id)) == 0 }
-  } by {
-    others_have_no_share(was.runs, was.adjustments, id)
-  }
-
+  others_have_no_share(was.runs, was)
   filter_same(was.adjustments, id => units.total(:share(id)) != 0, id => units.adjustments.has(id))
 }
 
-// What the runs have of those of the `adjustments` that aren't cancelled.
-spec fn kept_sum(runs: [Run], adjustments: [Text], ids: Set<Text>) -> Int {
-  adjustments.sum(id => if ids.has(id) { 0 } else { total_of(runs, :share(id)) })
+// What the runs have of the line's first `count` adjustments, but for those that are cancelled.
+spec fn kept_sum(runs: [Run], line: Units, count: Int, ids: Set<Text>) -> Int {
+  if not 0 < count <= line.adjustments.size { return 0 }
+  id = line.adjustments[count - 1]
+  kept_sum(runs, line, count - 1, ids) + if ids.has(id) { 0 } else { total_of(runs, :share(id)) }
 }
 
-spec fn kept_in(shares: [Share], adjustments: [Text], ids: Set<Text>) -> Int {
-  adjustments.sum(id => if ids.has(id) { 0 } else { sum_for(shares, id) })
+// The same, of one unit's shares.
+spec fn kept_in(shares: [Share], line: Units, count: Int, ids: Set<Text>) -> Int {
+  if not 0 < count <= line.adjustments.size { return 0 }
+  id = line.adjustments[count - 1]
+  kept_in(shares, line, count - 1, ids) + if ids.has(id) { 0 } else { sum_for(shares, id) }
 }
 
-proof fn kept_and_cancelled_add_up(runs: [Run], adjustments: [Text], ids: Set<Text>) {
-  require has_no_repeats(adjustments), are_among(runs, adjustments)
-  claim kept_sum(runs, adjustments, ids) + runs.sum(run => run.count * sum_for_any(run.shares, ids))
+proof fn kept_and_cancelled_add_up(runs: [Run], line: Units, ids: Set<Text>) {
+  require are_among(runs, line.adjustments)
+  claim kept_sum(runs, line, line.adjustments.size, ids)
+      + runs.sum(run => run.count * sum_for_any(run.shares, ids))
     == total_of(runs, :net) - total_of(runs, :value)
 
+  last_run_adds_its_shares(runs, line, line.adjustments.size, ids)
   if runs.last() is some(run) {
-    kept_and_cancelled_add_up(runs[..runs.size - 1], adjustments, ids)
-    last_run_adds_its_shares(runs, adjustments, ids)
-    shares_are_kept_or_cancelled(run.shares, adjustments, ids)
+    kept_and_cancelled_add_up(runs[..runs.size - 1], line, ids)
+    shares_are_kept_or_cancelled(run.shares, line, ids)
   }
 }
 
-proof fn last_run_adds_its_shares(runs: [Run], adjustments: [Text], ids: Set<Text>) {
-  require runs.size > 0
+proof fn last_run_adds_its_shares(runs: [Run], line: Units, count: Int, ids: Set<Text>) {
+  require 0 <= count <= line.adjustments.size
+  claim kept_sum(runs, line, count, ids)
+    == if runs.last() is some(run) {
+      kept_sum(runs[..runs.size - 1], line, count, ids)
+        + run.count * kept_in(run.shares, line, count, ids)
+    } else {
+      0
+    }
 
-  spec run = runs[runs.size - 1]
-  claim kept_sum(runs, adjustments, ids)
-    == kept_sum(runs[..runs.size - 1], adjustments, ids)
-      + run.count * kept_in(run.shares, adjustments, ids)
-
-  if adjustments.size > 0 {
-    last_run_adds_its_shares(runs, adjustments[..adjustments.size - 1], ids)
-  }
+  if count > 0 { last_run_adds_its_shares(runs, line, count - 1, ids) }
 }
 
-proof fn shares_are_kept_or_cancelled(shares: [Share], adjustments: [Text], ids: Set<Text>) {
-  require has_no_repeats(adjustments), every share in shares { adjustments.has(share.adjustment) }
-  claim kept_in(shares, adjustments, ids) + sum_for_any(shares, ids)
+proof fn shares_are_kept_or_cancelled(shares: [Share], line: Units, ids: Set<Text>) {
+  require every share in shares { line.adjustments.has(share.adjustment) }
+  claim kept_in(shares, line, line.adjustments.size, ids) + sum_for_any(shares, ids)
     == shares.sum(share => share.amount)
 
+  last_share_counts_once(shares, line, line.adjustments.size, ids)
   if shares.size > 0 {
-    shares_are_kept_or_cancelled(shares[..shares.size - 1], adjustments, ids)
-    last_share_counts_once(shares, adjustments, ids)
+    shares_are_kept_or_cancelled(shares[..shares.size - 1], line, ids)
   }
 }
 
-proof fn last_share_counts_once(shares: [Share], adjustments: [Text], ids: Set<Text>) {
-  require shares.size > 0, has_no_repeats(adjustments)
+proof fn last_share_counts_once(shares: [Share], line: Units, count: Int, ids: Set<Text>) {
+  require 0 <= count <= line.adjustments.size
+  claim kept_in(shares, line, count, ids)
+    == if shares.last() is some(share) {
+      is_kept = line.adjustments[..count].has(share.adjustment) and not ids.has(share.adjustment)
+      kept_in(shares[..shares.size - 1], line, count, ids) + if is_kept { share.amount } else { 0 }
+    } else {
+      0
+    }
 
-  spec share = shares[shares.size - 1]
-  claim kept_in(shares, adjustments, ids)
-    == kept_in(shares[..shares.size - 1], adjustments, ids)
-      + if adjustments.has(share.adjustment) and not ids.has(share.adjustment) {
-        share.amount
-      } else {
-        0
-      }
-
-  if adjustments.size > 0 {
-    last_share_counts_once(shares, adjustments[..adjustments.size - 1], ids)
-  }
+  if count > 0 { last_share_counts_once(shares, line, count - 1, ids) }
 }
