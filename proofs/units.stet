@@ -413,25 +413,11 @@ proof fn dealing_again_goes_on(before: Units, units: Units, was: Units, ids: Set
     other == id or units.total(:share(other)) == before.total(:share(other))
   }
 
-  earlier_worths_stay(before, units, was, at)
   prove units.total(:net) == units.worth_after(was, at + 1)
   filter_same(done, each => units.total(:share(each)) != 0, each => before.total(:share(each)) != 0)
   prove units.adjustments
     == was.adjustments[..at + 1].filter(each => units.total(:share(each)) != 0)
   prove every place in 0..at + 1 { units.fits_at(was, ids, place) }
-}
-
-proof fn earlier_worths_stay(before: Units, units: Units, was: Units, count: Int) {
-  require 0 <= count <= was.adjustments.size, units.total(:value) == before.total(:value)
-  require every at in 0..count {
-    units.total(:share(was.adjustments[at])) == before.total(:share(was.adjustments[at]))
-  }
-
-  claim every done in 0..=count {
-    units.worth_after(was, done) == before.worth_after(was, done)
-  }
-
-  if count > 0 { earlier_worths_stay(before, units, was, count - 1) }
 }
 
 proof fn dealing_again_ends(units: Units, was: Units, ids: Set<Text>) {
