@@ -336,6 +336,12 @@ proof fn own_parts_are_borne(amount: Int, stakes: [Stake], parts: [Int], shares:
 
   lines = allotments_of(stakes, shares)
   prove lines.map(line => line.measure) == stakes.map(stake => Int(stake.measure))
+
+  // So the two have the same whole.
+  prove lines.sum(line => line.measure) == stakes.sum(stake => stake.measure)
+
+  // These are the parts that `is_unmoved` asks for, which a search takes long to find.
+  prove are_own_parts(parts, amount, lines)
 }
 
 // Up to the whole of the measures, each line has room for its part. Past it, each is full.
