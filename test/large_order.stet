@@ -63,6 +63,17 @@ fn run_through(lines: [Line], adjustments: [Adjustment]) {
   refunded += rest.cancel(ids).0
   if refunded + rest.net() != order.net() { panic("the refund doesn't add back to the order") }
   Console.print("cancelled {ids.size} adjustments by {Clock.monotonic() - start}")
+
+  // Without the charges, the reductions that follow them are too much for many of the lines.
+  var whole = copy order
+  charges: List<Text> = ["all 1", "all 3", "all 5"]
+  (refund, released) = whole.cancel(charges)
+  if released.is_empty() { panic("nothing was released") }
+  if refund + released.values().sum() != charges.sum(id => order.share_of(id)) {
+    panic("the refund and what's released don't add up to the charges")
+  }
+
+  Console.print("released some of {released.size} reductions by {Clock.monotonic() - start}")
 }
 
 fn main() {
