@@ -90,7 +90,7 @@ from a reduction's id to the part that it can no longer take, for those that hav
 put it back on a gift card. Together they're what the cancelled adjustments had added.
 
 - **Nothing is worked out again.** A tax that was charged on cancelled shipping stays, and so does a
-  voucher for that shipping, unless it's cancelled too.
+  voucher for that shipping, as far as the line can bear it, unless it's cancelled too.
 - **A reduction releases what would take a line below zero.** On each line as a whole, the adjustments
   that stay count in the order in which they were given. A reduction is cut to just what takes the line
   to zero, even if a later charge would bring it back up, and nothing moves to another line. So if a gift
@@ -130,7 +130,7 @@ that's near zero, how much a cancellation refunds and what it releases. The two 
 
 Time and memory don't depend on quantities. A line has at most two runs, and one more for each
 adjustment that covers it, and each run lists its shares. Spreading ten adjustments over each of 50,000
-lines, with 25 billion units, takes about half a second and 380 MB, and half as long again if they all
+lines, with 25 billion units, takes about half a second and 420 MB, and half as long again if they all
 name bases. Cancelling an adjustment on all of those lines takes about as long as spreading, and each
 call reads the whole portion, so cancel ids together. A line of many units grows with the square of its
 adjustments: it's saved in about 360 KB with 100, and 36 MB with 1,000.
@@ -194,7 +194,7 @@ Of `cancel`, on any portion:
 Of any portion, even after a cancellation:
 - No unit's net is below zero.
 - A line's units are at most a cent apart in value, in net and in each share.
-- Each adjustment that a unit lists is in its line's order, just once.
+- A line's order has no repeats, and has every adjustment that one of its units lists.
 - `quantity()`, `value()`, `net()` and `share_of(id)` add up the units correctly, whenever they return.
 
 ## What's only tested

@@ -56,8 +56,8 @@ fn Run.adjusted(take self, count: RunLength, adjustment: Str, net: Amount) -> Ru
 pub type Units {
   pub readonly runs: List<Run>,
 
-  // The ids of those that the units have a share of, in the order that was given. The runs can't
-  // tell that, since two adjustments of under a cent a unit may be on different runs.
+  // The ids of the adjustments that the units have a share of, in the order that was given. The
+  // runs can't tell that, since two of under a cent a unit may be on different runs.
   pub readonly adjustments: List<Text>,
 }
   claim every figure: Figure { is_even(@runs, figure) }
