@@ -1,3 +1,5 @@
+import json
+
 const cart: List<Line> = [
   Line { id: "mug", quantity: 3, value: :per_unit(1000), unit_weight: 400 },
   Line { id: "tea", quantity: 2, value: :per_unit(500), unit_weight: 150 },
@@ -96,6 +98,13 @@ test "a percentage is rounded once, with a half going up" {
   expect last_shares(cart, [percent("a", :charge, 0.5, :only(["card"]))]) == [0, 0, 1]
   expect last_shares(cart, [percent("a", :reduction, 0.4999, :only(["card"]))]) == [0, 0, 0]
   expect last_shares(cart, [percent("a", :charge, 0.0125)]) == [1, 0, 0]
+}
+
+test "a stored rate is read as a Percent, unless it isn't one" {
+  rate = json.try_decode<Percent>("8.875") else panic("that's a rate")
+  coat = Line { id: "coat", quantity: 1, value: :per_unit(100_00) }
+  expect last_shares([coat], [percent("tax", :charge, rate)]) == [8_88]
+  expect json.try_decode<Percent>(each("-1", "ten", "8.87501")) is none
 }
 
 test "a reduction of over 100% has an unused part" {

@@ -47,6 +47,15 @@ test "a piece has its lines in the order of the picks, and the rest keeps those 
   expect order.lines.keys() == ["mug", "tea"] and order.quantity() == 0
 }
 
+test "a piece and the rest each list only their own adjustments" {
+  pens = Line { id: "pen", quantity: 3, value: :per_unit(1_00) }
+  fees = ["a", "b", "c"].map(id => Adjustment { id, kind: :charge, amount: :fixed(1) })
+  var (rest, _) = apportion.spread([pens], fees)
+  var piece = rest.split_off([pick("pen", 1)])
+  expect piece.lines["pen"].adjustments == ["b"] and rest.lines["pen"].adjustments == ["a", "c"]
+  expect piece.cancel(["a"]) fails :no_share("a")
+}
+
 test "a split that's refused changes nothing" {
   var order = sample_order()
   expect order.split_off([pick("tea", 1), pick("pen", 0)]) fails :unknown_line("pen")

@@ -127,6 +127,22 @@ test "a fixed reduction, or a percentage by count, moves off a free line" {
   expect shares(order, "staff") == [-30_00, 0] and unused.is_empty()
 }
 
+test "beside a free line, a percentage off by weight moves, and a charge by value covers both" {
+  lines = [
+    Line { ..item("coat", 100_00), unit_weight: 1 },
+    Line { ..item("scarf", 50_00), unit_weight: 1 },
+  ]
+
+  free = only("scarf", reduction("free", :percent(100)))
+  staff = Adjustment { ..reduction("staff", :percent(20), :list_value), basis: :weight }
+  (reduced, unused_staff) = apportion.spread(lines, [free, staff])
+  expect shares(reduced, "staff") == [-30_00, 0] and unused_staff.is_empty()
+
+  (charged, unused_duty) =
+    apportion.spread(lines, [free, charge("duty", :percent(20), :list_value)])
+  expect shares(charged, "duty") == [20_00, 10_00] and unused_duty.is_empty()
+}
+
 fn with_goods_coupon(amount: Amount) -> (Portion, Map<Text, Amount>) {
   apportion.spread(
     [item("book", 10_00), item("toy", 30_00)],
@@ -259,6 +275,28 @@ test "no other reduction lessens a charge, but a voucher still leaves the other 
 
   expect order.share_of("voucher") == -1_00 and order.net() == 1_00
   expect unused == Map.of_pairs([("voucher", 4_00)])
+}
+
+fn with_sale_and_voucher(sale_base: Base) -> (Portion, Map<Text, Amount>) {
+  apportion.spread(
+    [item("book", 20_00)],
+    [
+      charge("ship", :fixed(5_00)),
+      reduction("sale", :percent(50), sale_base),
+      reduction("voucher", :percent(100), :on("ship")),
+    ],
+  )
+}
+
+test "a sale that covers the shipping doesn't lessen what a voucher takes of it" {
+  (order, unused) = with_sale_and_voucher(:everything_so_far)
+  expect order.share_of("sale") == -12_50 and order.share_of("voucher") == -5_00
+  expect order.net() == 7_50 and unused.is_empty()
+}
+
+test "a sale that leaves out the shipping takes just its part of the goods" {
+  (order, unused) = with_sale_and_voucher(:leaving_out(["ship"]))
+  expect order.share_of("sale") == -10_00 and order.net() == 10_00 and unused.is_empty()
 }
 
 test "the limits are on a line as a whole, and not on each unit" {

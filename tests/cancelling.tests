@@ -82,6 +82,15 @@ test "a voided coupon is a negative refund" {
   expect order.split_off(one("mug")).net() == 10_00
 }
 
+test "voiding a coupon can bill more than never having had it" {
+  lamp = line("lamp", 1, 100_00)
+  sale = Adjustment { id: "sale", kind: :reduction, amount: :percent(50) }
+  tax = Adjustment { id: "tax", kind: :charge, amount: :percent(10) }
+  var (order, unused) = apportion.spread([lamp], [reduction("coupon", 50_00), sale, tax])
+  expect order.cancel(["coupon"]) == just(-50_00) and order.net() == 77_50 and unused.is_empty()
+  expect order_of([lamp], [sale, tax]).net() == 55_00
+}
+
 test "shipping can be cancelled with its voucher, or without" {
   lines = [
     Line { ..line("lamp", 1, 40_00), unit_weight: 1 },
@@ -167,6 +176,33 @@ test "what was released isn't taken again when a later cancellation makes room" 
   var order = order_of([line("book", 1, 20_00)], adjustments)
   expect order.cancel(["ship"]) == releasing(0, [("gift", 5_00)])
   expect order.cancel(["coupon"]) == just(-10_00) and order.share_of("gift") == -10_00
+}
+
+test "ids that are cancelled together release nothing that one of them makes room for" {
+  adjustments = [charge("ship", 5_00), reduction("coupon", 10_00), reduction("gift", 15_00)]
+  var order = order_of([line("book", 1, 20_00)], adjustments)
+  expect order.cancel(["ship", "coupon"]) == just(-5_00)
+  expect order.share_of("gift") == -15_00 and order.net() == 5_00
+}
+
+test "a piece that's read back releases its own part, and the rest keeps its shares" {
+  var rest = order_of([line("book", 2, 20_00)], [charge("ship", 10_00), reduction("gift", 48_00)])
+  var piece = read_back(rest.split_off(one("book")))
+  expect piece.cancel(["ship"]) == releasing(1_00, [("gift", 4_00)]) and piece.net() == 0
+  expect rest.share_of("ship") == 5_00 and rest.share_of("gift") == -24_00 and rest.net() == 1_00
+}
+
+test "an exemption on free goods releases the gift card that paid some of the tax" {
+  var order = order_of(
+    [line("scarf", 1, 50_00)],
+    [
+      Adjustment { id: "free", kind: :reduction, amount: :percent(100) },
+      Adjustment { id: "tax", kind: :charge, amount: :percent(10), base: :list_value },
+      reduction("gift", 3_00),
+    ],
+  )
+
+  expect order.cancel(["tax"]) == releasing(2_00, [("gift", 3_00)]) and order.net() == 0
 }
 
 // The five teas that are left are worth 8.33, and have 8.34 of "free".
