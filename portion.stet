@@ -1,9 +1,11 @@
 // An order whose adjustments have been spread, or any piece of one.
 
+part saving/portion
+
 import ./amounts { Amount, Quantity }
 import ./units { Figure, Run, SavedRun, Units, are_positive }
 
-// The units of each line, by the line's id.
+// The units of each line, by the line's id. It can be saved as JSON, and read back.
 pub type Portion { pub readonly lines: Map<Text, Units> }
 
 // Some units of a line, to be split off.
@@ -279,45 +281,6 @@ fn Portion.first_without_share(self, ids: [Text]) -> Text? {
   }
 
   ids.first_where(id => (shares.get(id) else 0) == 0)
-}
-
-// A portion can be saved as JSON, and split when it's read back.
-pub Portion is StandIn {
-  rejection = "must have even units, none below zero, each adjustment once in their order,"
-    + " and totals that fit in 64 bits"
-
-  fn stand_in(self) -> Map<Text, List<SavedRun>> {
-    Map.of_pairs(@lines.map((id, units) => (copy id, units.saved())))
-  }
-
-  fn from_stand_in(take saved: Map<Text, List<SavedRun>>) -> Portion? {
-    var lines = Map<Text, Units>(), quantity = 0, gross = 0
-    for id, runs in saved {
-      invariant quantity >= 0 and gross >= 0
-
-      // These are the totals that `spread` checks, and no sum over a portion is larger.
-      for at, run in runs {
-        invariant runs[..at].sum(each => each.count * each.gross()) <= gross
-
-        spec gross_before = gross
-        quantity = try quantity.checked_add(run.count)
-        gross = try gross.checked_add(try run.value.checked_mul(run.count))
-        for done, share in run.shares {
-          invariant gross
-            == gross_before
-              + run.count * (run.value + run.shares[..done].sum(each => max(each.amount, 0)))
-
-          if share.amount > 0 {
-            gross = try gross.checked_add(try share.amount.checked_mul(run.count))
-          }
-        }
-      }
-
-      lines[id] = try Units.restore(runs)
-    }
-
-    Portion { lines }
-  }
 }
 
 // The claims are written in terms of these definitions, which are never compiled.

@@ -1,16 +1,15 @@
 // The units of one line, stored as runs of units that are exactly alike.
 //
 // A line's worth is always spread over its units as evenly as whole cents allow, with the odd cents
-// on the first units. This file has the types and their totals. Each job that makes or changes
-// units has a part in units/, along with the terms of its claims.
+// on the first units. This file has the types and their totals. Each job that changes units has a
+// part in units/, along with the terms of its claims, and saving/ saves and restores them.
 
-part units/dealing, units/splitting, units/cancelling, units/saving
+part units/dealing, units/splitting, units/cancelling, saving/units
 part proofs/units, proofs/dealing, proofs/splitting, proofs/cancelling
 
 import json { Json }
 import ./amounts { Amount, Quantity, is_near }
-import ./evenness { fall, is_even, rise }
-import ./sequence
+import ./saving/old_text
 
 // What one adjustment adds to one unit. A reduction's amount is negative.
 pub data Share { adjustment: Text, amount: Int }
@@ -169,6 +168,27 @@ pub spec fn Units.total(self, figure: Figure) -> Int { total_of(@runs, figure) }
 
 spec fn total_of(runs: [Run], figure: Figure) -> Int {
   runs.sum(run => run.count * run.figure(figure))
+}
+
+// Going round the runs and back to the first, the figure goes up just once, by a cent, if at all.
+// So the units differ by at most a cent, and those with the odd cent are side by side.
+pub spec fn is_even(runs: [Run], figure: Figure) -> Bool {
+  opaque
+  rise(runs, figure) + max(fall(runs, figure), 0) <= 1
+}
+
+// The sum of the figure's steps up, from each run to the next.
+pub spec fn rise(runs: [Run], figure: Figure) -> Int {
+  claim result >= 0 and result >= -fall(runs, figure)
+
+  if runs.size < 2 { return 0 }
+  last = runs.size - 1
+  rise(runs[..last], figure) + max(runs[last].figure(figure) - runs[last - 1].figure(figure), 0)
+}
+
+// How much lower the figure is in the last run than in the first.
+pub spec fn fall(runs: [Run], figure: Figure) -> Int {
+  if runs.is_empty() { 0 } else { runs[0].figure(figure) - runs[runs.size - 1].figure(figure) }
 }
 
 // Each unit's figure is less than a cent from one of so many equal `parts` of the total.

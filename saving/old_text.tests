@@ -1,5 +1,5 @@
 import random
-import ./units { Units }
+import ../units { Units }
 
 // Deals the amounts in turn, with their positions as their ids.
 fn dealt(quantity: Int, value: Int, amounts: [Int]) -> Units {
@@ -8,23 +8,23 @@ fn dealt(quantity: Int, value: Int, amounts: [Int]) -> Units {
   line
 }
 
-fn order_of(line: Units) -> List<Text> { assumed_order(line.runs) }
+fn sequence_of(line: Units) -> List<Text> { assumed_sequence(line.runs) }
 
 test "a line with no units or no shares has no adjustments" {
-  expect order_of(dealt(0, 0, [])).is_empty() and order_of(dealt(3, 100, [0])).is_empty()
+  expect sequence_of(dealt(0, 0, [])).is_empty() and sequence_of(dealt(3, 100, [0])).is_empty()
 }
 
 test "adjustments of one kind that are on different units come as they're dealt" {
-  expect order_of(dealt(3, 99, [1, 1, 1])) == ["0", "1", "2"]
-  expect order_of(dealt(3, 99, [-1, -1, -1])) == ["0", "1", "2"]
+  expect sequence_of(dealt(3, 99, [1, 1, 1])) == ["0", "1", "2"]
+  expect sequence_of(dealt(3, 99, [-1, -1, -1])) == ["0", "1", "2"]
 }
 
 test "a charge comes before a reduction that's on other units" {
-  expect order_of(dealt(9, 100, [-1, 1, 2])) == ["2", "0", "1"]
+  expect sequence_of(dealt(9, 100, [-1, 1, 2])) == ["2", "0", "1"]
 }
 
 test "a reduction that a charge waits for comes before one that none does" {
-  expect order_of(dealt(1000, 500, [-300, 300, 400, -400])) == ["2", "0", "1", "3"]
+  expect sequence_of(dealt(1000, 500, [-300, 300, 400, -400])) == ["2", "0", "1", "3"]
 }
 
 test "two orders can leave the same runs, and then the charge is taken to be first" {
@@ -36,7 +36,7 @@ test "two orders can leave the same runs, and then the charge is taken to be fir
   for (id, amount) in sale { reduction_first.adjust(id, amount) }
   for (id, amount) in ship { reduction_first.adjust(id, amount) }
   expect charge_first.runs == reduction_first.runs
-  expect order_of(charge_first) == ["ship", "sale", "fee", "voucher"]
+  expect sequence_of(charge_first) == ["ship", "sale", "fee", "voucher"]
 }
 
 // Whether some run lists the adjustment after one that isn't `done`.
@@ -55,7 +55,7 @@ test "each unit's own order is kept, and no reduction comes while a charge could
     for at in 0..count { line.adjust("{at}", max(rng.below(15) - 7, -line.net())) }
     _ = line.split_off(rng.below(2) * rng.below(line.quantity()))
 
-    found = order_of(line)
+    found = sequence_of(line)
     expect found.sorted()
       == List.filled_by(count, at => "{at}").filter(id => line.share_of(id) != 0)
     for run in line.runs {

@@ -1,17 +1,18 @@
-// Chooses an order for a line's adjustments, when the text that it's read from doesn't give one.
+// Chooses the order of a line's adjustments, for text that an earlier version saved without it.
+// Nothing that today's version saves comes here.
 //
 // Each run lists its shares in order, but that may leave a choice, since two adjustments of under a
 // cent a unit can be on different runs. Charges then come as early as they can, which leaves a
 // cancellation less to release.
 
-import ./units { Run }
+import ../units { Run }
 
 // What the runs tell of one adjustment. `next` has the position of each that follows it on a run.
 type Node { is_charge: Bool, is_before_charge: Bool = false, next: List<Int> = [] }
 
 // Returns the ids of the runs' adjustments. Each run's own order is kept, unless the text was
 // edited so that they disagree.
-pub fn assumed_order(runs: [Run]) -> List<Text> {
+pub fn assumed_sequence(runs: [Run]) -> List<Text> {
   var ids = Map<Text, Int>(), nodes = List<Node>()
   for run in runs {
     var previous: Int? = none
@@ -24,17 +25,17 @@ pub fn assumed_order(runs: [Run]) -> List<Text> {
   }
 
   // Any order that fits will do for finding the reductions that a charge has to wait for.
-  for at in reverse in_order(nodes) {
+  for at in reverse sorted_positions(nodes) {
     nodes[at].is_before_charge =
       nodes[at].next.any(later => nodes[later].is_charge or nodes[later].is_before_charge)
   }
 
-  in_order(nodes).map(at => copy ids.key_at(at))
+  sorted_positions(nodes).map(at => copy ids.key_at(at))
 }
 
 // Returns the nodes' positions, with each one before those that follow it.
-fn in_order(nodes: [Node]) -> List<Int> {
-  var waiting = List.filled(nodes.size, 0), ready = Heap<Int>(), order = List<Int>()
+fn sorted_positions(nodes: [Node]) -> List<Int> {
+  var waiting = List.filled(nodes.size, 0), ready = Heap<Int>(), sorted = List<Int>()
   for node in nodes {
     for later in node.next { waiting[later] += 1 }
   }
@@ -45,7 +46,7 @@ fn in_order(nodes: [Node]) -> List<Int> {
 
   for _ in nodes {
     at = ready.pop((a, b) => rank(nodes, a) < rank(nodes, b)) else break
-    order.push(at)
+    sorted.push(at)
     for later in nodes[at].next {
       waiting[later] -= 1
       if waiting[later] == 0 { ready.push(later, (a, b) => rank(nodes, a) < rank(nodes, b)) }
@@ -54,10 +55,10 @@ fn in_order(nodes: [Node]) -> List<Int> {
 
   // Any that still wait are on runs that disagree, so any order will do.
   for at, count in waiting {
-    if count > 0 { order.push(at) }
+    if count > 0 { sorted.push(at) }
   }
 
-  order
+  sorted
 }
 
 // Of those that could come next, the lowest does. Charges are dealt from the first units onward,
