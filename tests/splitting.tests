@@ -1,4 +1,4 @@
-import ./apportion { Adjustment, Line }
+import apportion { Adjustment, Line, Pick, Portion, Quantity }
 
 // Three mugs and two teas, with 10.00 off the mugs and 5.00 of shipping by count.
 fn sample_order() -> Portion {

@@ -1,16 +1,19 @@
-// Returns each run's count and net.
-fn Units.nets(self) -> List<(Int, Int)> { @runs.map(run => (Int(run.count), run.net)) }
+import ../units { Units }
+
+fn counts_and_nets(units: Units) -> List<(Int, Int)> {
+  units.runs.map(run => (Int(run.count), run.net))
+}
 
 test "a value that doesn't divide puts its odd cents on the first units" {
-  expect Units.new(3, 1000).nets() == [(1, 334), (2, 333)]
-  expect Units.new(4, 1000).nets() == [(4, 250)]
+  expect counts_and_nets(Units.new(3, 1000)) == [(1, 334), (2, 333)]
+  expect counts_and_nets(Units.new(4, 1000)) == [(4, 250)]
   expect Units.new(0, 0).runs.is_empty()
 }
 
 test "the odd cents of several adjustments go to different units" {
   var units = Units.new(3, 300)
   for adjustment in ["a", "b", "c"] { units.adjust(adjustment, -1) }
-  expect units.nets() == [(1, 99), (1, 99), (1, 99)]
+  expect counts_and_nets(units) == [(1, 99), (1, 99), (1, 99)]
   expect units.runs.map(run => run.share_of("a")) == [0, 0, -1]
   expect units.runs.map(run => run.share_of("b")) == [0, -1, 0]
   expect units.runs.map(run => run.share_of("c")) == [-1, 0, 0]
@@ -19,7 +22,7 @@ test "the odd cents of several adjustments go to different units" {
 test "a trillion units take no more room than a few" {
   var units = Units.new(1_000_000_000_000, 5_000_000_000_000)
   units.adjust("coupon", -7)
-  expect units.nets() == [(999_999_999_993, 5), (7, 4)]
+  expect counts_and_nets(units) == [(999_999_999_993, 5), (7, 4)]
   expect units.share_of("coupon") == -7 and units.value() == 5_000_000_000_000
 }
 

@@ -1,3 +1,6 @@
+import ../amounts { Amount }
+import ../division { Stake, divide }
+
 // Divides among lines of one unit each, which are given as a measure and a room.
 fn divided(amount: Amount, lines: [(Int, Int)]) -> List<Int> {
   divide(amount, lines.map(((measure, room)) => Stake { measure, quantity: 1, room }))

@@ -1,4 +1,5 @@
 import random
+import ../saving/old_text { assumed_sequence }
 import ../units { Units }
 
 // Deals the amounts in turn, with their positions as their ids.

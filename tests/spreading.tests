@@ -1,3 +1,6 @@
+import apportion {
+  Adjustment, Amount, Basis, Kind, Line, Percent, Scope, SplitError, SpreadError, spread,
+}
 import json
 
 const cart: List<Line> = [
