@@ -1,21 +1,16 @@
-import apportion { Adjustment, Line, Pick, Portion, Quantity }
+import apportion { Line, Portion }
+import ./helpers { charge, line, order_of, pick, reduction }
 
 // Three mugs and two teas, with 10.00 off the mugs and 5.00 of shipping by count.
 fn sample_order() -> Portion {
-  lines = [
-    Line { id: "mug", quantity: 3, value: :per_unit(1000) },
-    Line { id: "tea", quantity: 2, value: :per_unit(500) },
-  ]
-
+  lines = [line("mug", 3, 1000), line("tea", 2, 500)]
   adjustments = [
-    Adjustment { id: "coupon", kind: :reduction, amount: :fixed(1000), scope: :only(["mug"]) },
-    Adjustment { id: "shipping", kind: :charge, amount: :fixed(500), basis: :count },
+    reduction("coupon", :fixed(1000), scope: :only(["mug"])),
+    charge("shipping", :fixed(500), basis: :count),
   ]
 
-  apportion.spread(lines, adjustments).0
+  order_of(lines, adjustments)
 }
-
-fn pick(line: Str, quantity: Quantity) -> Pick { Pick { line, quantity } }
 
 test "a piece takes its own part of every adjustment" {
   var order = sample_order()
@@ -48,9 +43,9 @@ test "a piece has its lines in the order of the picks, and the rest keeps those 
 }
 
 test "a piece and the rest each list only their own adjustments" {
-  pens = Line { id: "pen", quantity: 3, value: :per_unit(1_00) }
-  fees = ["a", "b", "c"].map(id => Adjustment { id, kind: :charge, amount: :fixed(1) })
-  var (rest, _) = apportion.spread([pens], fees)
+  pens = line("pen", 3, 1_00)
+  fees = ["a", "b", "c"].map(id => charge(id, :fixed(1)))
+  var rest = order_of([pens], fees)
   var piece = rest.split_off([pick("pen", 1)])
   expect piece.lines["pen"].adjustments == ["b"] and rest.lines["pen"].adjustments == ["a", "c"]
   expect piece.cancel(["a"]) fails :no_share("a")
@@ -73,17 +68,14 @@ test "picking nothing takes nothing" {
 // Half of these units cost a cent and half are free, so the first half would be the whole price.
 test "half of a cheap line is refunded half of its price" {
   count = each(2, 500, 4_000_000_000_000_000_000)
-  screws = Line { id: "screw", quantity: 2 * count, value: :per_unit(1) }
-  var order = apportion.spread(
-    [screws],
-    [Adjustment { id: "sale", kind: :reduction, amount: :fixed(count) }],
-  ).0
+  screws = line("screw", 2 * count, 1)
+  var order = order_of([screws], [reduction("sale", :fixed(count))])
   expect order.split_off([pick("screw", count)]).net() == count / 2
 }
 
 test "a line's refund doesn't depend on what else comes back with it" {
   lines = List.filled_by(200, at => Line { id: "pair {at}", quantity: 2, value: :total(1001) })
-  (order, _) = apportion.spread(lines, [])
+  order = order_of(lines, [])
   var rest = copy order
   piece = rest.split_off(lines.map(line => pick(line.id, 1)))
   expect piece.net() == 1002_00 and rest.net() == 1000_00
@@ -93,11 +85,11 @@ test "a line's refund doesn't depend on what else comes back with it" {
   }
 }
 
-// Each of these splits is within a cent of its exact part, as rule 6 asks.
+// Each of these splits is within a cent of its exact part, as rule 6 in NOTES.md asks.
 test "odd cents can build up over many small splits, and the last ones make up for them" {
-  screws = Line { id: "screw", quantity: 1000, value: :per_unit(1) }
-  sale = Adjustment { id: "sale", kind: :reduction, amount: :percent(70) }
-  var (order, _) = apportion.spread([screws], [sale])
+  screws = line("screw", 1000, 1)
+  sale = reduction("sale", :percent(70))
+  var order = order_of([screws], [sale])
   var at_once = copy order, refunds = List<Int>()
   for _ in 0..1000 { refunds.push(order.split_off([pick("screw", 1)]).net()) }
   expect at_once.split_off([pick("screw", 400)]).net() == 120
@@ -106,8 +98,7 @@ test "odd cents can build up over many small splits, and the last ones make up f
 
 test "two splits of one unit can differ by two cents from one split of two" {
   bolts = Line { id: "bolt", quantity: 1000, value: :total(104_99) }
-  var (order, _) =
-    apportion.spread([bolts], [Adjustment { id: "fee", kind: :charge, amount: :fixed(2) }])
+  var order = order_of([bolts], [charge("fee", :fixed(2))])
   var at_once = copy order
   expect at_once.split_off([pick("bolt", 2)]).share_of("fee") == 0
   for _ in 0..2 {
