@@ -1,5 +1,28 @@
-import apportion { Adjustment, Line, Pick, Portion }
-import json
+import apportion { Line, Portion, Share }
+import json { Json }
+import ./helpers { charge, line, order_of, pick, read_back, reduction }
+
+// Made-up text is built from these, which can hold numbers that the package would never write.
+data SavedRun is Json { count: Int, value: Int, shares: List<Share>, order: List<Text>? = none }
+
+// Each share is an adjustment's id and its amount.
+fn run(count: Int, value: Int, shares: [(Text, Int)] = []) -> SavedRun {
+  SavedRun {
+    count,
+    value,
+    shares: shares.map(((adjustment, amount)) => Share { adjustment, amount }),
+  }
+}
+
+// Returns the text of a portion that has these runs of mugs, and of teas if there are any.
+fn text_of(mugs: [SavedRun], teas: [SavedRun] = []) -> Text {
+  lines: List<(Text, List<SavedRun>)> = [("mug", copy mugs), ("tea", copy teas)]
+  json.encode(Map.of_pairs(lines.filter(((_, runs)) => not runs.is_empty())))
+}
+
+fn is_readable(mugs: [SavedRun], teas: [SavedRun] = []) -> Bool {
+  json.try_decode<Portion>(text_of(mugs, teas)) is not none
+}
 
 // Callers keep this text in their databases, so later versions have to read it.
 const saved_mugs =
@@ -7,16 +30,15 @@ const saved_mugs =
     + `{"count":1,"value":1000,"shares":[{"adjustment":"coupon","amount":-334}]}]}`
 
 test "an order is saved as its runs" {
-  lines = [Line { id: "mug", quantity: 3, value: :per_unit(1000) }]
-  (order, _) =
-    apportion.spread(lines, [Adjustment { id: "coupon", kind: :reduction, amount: :fixed(1000) }])
+  lines = [line("mug", 3, 1000)]
+  order = order_of(lines, [reduction("coupon", :fixed(1000))])
   expect json.encode(order) == saved_mugs
 }
 
 test "an order that's read back can be split" {
   var order = json.decode<Portion>(saved_mugs)
-  expect order.split_off([Pick { line: "mug", quantity: 1 }]).net() == 667
-  expect json.decode<Portion>(json.encode(order)).net() == 1333
+  expect order.split_off([pick("mug", 1)]).net() == 667
+  expect read_back(order).net() == 1333
 }
 
 test "an adjustment can be cancelled on an order that's read back" {
@@ -26,131 +48,115 @@ test "an adjustment can be cancelled on an order that's read back" {
 }
 
 // Two labels, as they were saved before the text gave the order of the adjustments.
-const saved_labels = `{"labels":[{"count":1,"value":1,"shares":[{"adjustment":"sale","amount":-1},`
+const old_labels = `{"labels":[{"count":1,"value":1,"shares":[{"adjustment":"sale","amount":-1},`
   + `{"adjustment":"fee","amount":1}]},`
   + `{"count":1,"value":0,"shares":[{"adjustment":"ship","amount":1}]}]}`
 
-fn labels_with(order: Str) -> Text { saved_labels.replace(`]},`, "],\"order\":{order}},") }
+// The same two, as they're saved today.
+const saved_labels = `{"labels":[{"count":1,"value":1,"shares":[{"adjustment":"sale","amount":-1},`
+  + `{"adjustment":"fee","amount":1}],"order":["sale","fee","ship"]},`
+  + `{"count":1,"value":0,"shares":[{"adjustment":"ship","amount":1}]}]}`
 
 test "a line's first run has the order of its adjustments, if its own shares don't" {
-  (order, _) = apportion.spread(
+  order = order_of(
     [Line { id: "labels", quantity: 2, value: :total(1) }],
-    [
-      Adjustment { id: "sale", kind: :reduction, amount: :fixed(1) },
-      Adjustment { id: "fee", kind: :charge, amount: :fixed(1) },
-      Adjustment { id: "ship", kind: :charge, amount: :fixed(1) },
-    ],
+    [reduction("sale", :fixed(1)), charge("fee", :fixed(1)), charge("ship", :fixed(1))],
   )
 
-  expect json.encode(order) == labels_with(`["sale","fee","ship"]`)
-  expect json.decode<Portion>(json.encode(order)) == order
+  expect json.encode(order) == saved_labels
+  expect read_back(order) == order
 }
 
 test "text that gives no order is read with a charge first where there's a choice" {
-  order = json.decode<Portion>(saved_labels)
+  order = json.decode<Portion>(old_labels)
   expect order.lines["labels"].adjustments == ["ship", "sale", "fee"]
-  expect json.encode(order) == labels_with(`["ship","sale","fee"]`)
+  expect json.encode(order) == saved_labels.replace(`"sale","fee","ship"`, `"ship","sale","fee"`)
 }
 
 test "a saved order has to name each of the line's adjustments once" {
-  expect json.try_decode<Portion>(labels_with(`["sale","ship","fee"]`)) is not none
-  wrong = each(
-    `[]`,
-    `["sale","fee"]`,
-    `["sale","fee","tax"]`,
-    `["sale","fee","ship","tax"]`,
-    `["sale","fee","ship","fee"]`,
+  first = run(1, 1, [("sale", -1), ("fee", 1)])
+  second = run(1, 0, [("ship", 1)])
+  expect is_readable([SavedRun { ..first, order: ["sale", "ship", "fee"] }, second])
+  wrong: List<Text> = each(
+    [],
+    ["sale", "fee"],
+    ["sale", "fee", "tax"],
+    ["sale", "fee", "ship", "tax"],
+    ["sale", "fee", "ship", "fee"],
   )
-  expect json.try_decode<Portion>(labels_with(wrong)) is none
-}
 
-fn saved_run(count: Int, value: Int, amounts: [Int]) -> Text {
-  shares = amounts.map(amount => "\{\"adjustment\":\"{amount}\",\"amount\":{amount}}")
-  "\{\"count\":{count},\"value\":{value},\"shares\":[{shares.join(",")}]}"
-}
-
-fn is_readable(runs: [Text]) -> Bool {
-  json.try_decode<Portion>("\{\"mug\":[{runs.join(",")}]}") is not none
+  expect not is_readable([SavedRun { ..first, order: wrong }, second])
 }
 
 test "a saved unit that was ever below zero is refused" {
-  expect is_readable([saved_run(1, 5, [-5, 9])])
-  expect not is_readable([saved_run(1, 5, [-6, 9])])
-  expect not is_readable([saved_run(1, 5, [Int.min_value()])])
-  expect not is_readable([saved_run(1, -1, [])])
-  expect not is_readable([saved_run(0, 5, [])])
+  expect is_readable([run(1, 5, [("gift", -5), ("fee", 9)])])
+  expect not is_readable([run(1, 5, [("gift", -6), ("fee", 9)])])
+  expect not is_readable([run(1, 5, [("gift", Int.min_value())])])
+  expect not is_readable([run(1, -1)])
+  expect not is_readable([run(0, 5)])
 }
 
 test "saved totals that would overflow are refused" {
   most = Int.max_value()
-  expect is_readable([saved_run(most, 0, [1, -1])])
-  expect not is_readable([saved_run(most, 2, [])])
-  expect not is_readable([saved_run(most, 1, [-1, 1])])
-  expect not is_readable([saved_run(most, 0, []), saved_run(1, 0, [])])
-  expect not is_readable([saved_run(1, most, []), saved_run(1, 1, [])])
-}
-
-// Returns runs of one unit each, which are given as a value and the shares of "a" and "b".
-fn saved_units(units: [(Int, Int, Int)]) -> List<Text> {
-  units.map(((value, a, b)) => {
-    shares = [("a", a), ("b", b)]
-      .filter(share => share.1 != 0)
-      .map(((id, amount)) => "\{\"adjustment\":\"{id}\",\"amount\":{amount}}")
-    "\{\"count\":1,\"value\":{value},\"shares\":[{shares.join(",")}]}"
-  })
+  expect is_readable([run(most, 0, [("fee", 1), ("gift", -1)])])
+  expect not is_readable([run(most, 2)])
+  expect not is_readable([run(most, 1, [("gift", -1), ("fee", 1)])])
+  expect not is_readable([run(most, 0), run(1, 0)])
+  expect not is_readable([run(1, most), run(1, 1)])
 }
 
 // A split of any of those that are refused could be a cent or more from its exact part.
 test "saved units that are uneven are refused" {
-  expect is_readable(saved_units([(6, 0, 0), (5, 1, 0), (5, 0, 1), (5, 0, 0)]))
-  expect not is_readable(saved_units([(1000, 0, 0), (0, 0, 0)]))
-  expect not is_readable(saved_units([(7, -2, 0), (5, 0, 0)]))
-  expect not is_readable(saved_units([(5, 1, 1), (5, 0, 0)]))
-  expect not is_readable(saved_units([(5, 1, -1), (5, -1, 1)]))
+  dear = run(1, 6)
+  cheap = run(1, 5)
+  with_a = run(1, 5, [("a", 1)])
+  with_b = run(1, 5, [("b", 1)])
+  expect is_readable([dear, with_a, with_b, cheap])
+  expect not is_readable([run(1, 1000), run(1, 0)])
+  expect not is_readable([run(1, 7, [("a", -2)]), cheap])
+  expect not is_readable([run(1, 5, [("a", 1), ("b", 1)]), cheap])
+  expect not is_readable([run(1, 5, [("a", 1), ("b", -1)]), run(1, 5, [("a", -1), ("b", 1)])])
 
   // These differ by only a cent, but half of the units would take both of the odd cents.
-  expect not is_readable(saved_units([(6, 0, 0), (5, 0, 0), (6, 0, 0), (5, 0, 0)]))
-  expect not is_readable(saved_units([(5, 1, 0), (5, 0, 1), (5, 1, 0), (5, 0, 1)]))
+  expect not is_readable([dear, cheap, dear, cheap])
+  expect not is_readable([with_a, with_b, with_a, with_b])
 }
 
 test "a saved line has its dearer units first" {
-  expect is_readable(saved_units([(6, 0, 0), (5, 0, 0)]))
-  expect not is_readable(saved_units([(5, 0, 0), (6, 0, 0)]))
+  expect is_readable([run(1, 6), run(1, 5)])
+  expect not is_readable([run(1, 5), run(1, 6)])
 }
 
-test "a cancellation copes with edited units that repeat a share, or disagree on the order" {
-  runs = each(saved_run(1, 5, [1, 2, -3]) + "," + saved_run(1, 5, [-3, 2, 1]), saved_run(2, 5, [
-    1, 2, -3, 1, -1,
-  ]))
+const disagreeing_runs: List<SavedRun> = [
+  run(1, 5, [("fee", 1), ("ship", 2), ("gift", -3)]),
+  run(1, 5, [("gift", -3), ("ship", 2), ("fee", 1)]),
+]
 
-  before = json.decode<Portion>("\{\"mug\":[{runs}]}")
+test "a cancellation copes with edited units that repeat a share, or disagree on the order" {
+  repeating = run(2, 5, [("fee", 1), ("ship", 2), ("gift", -3), ("fee", 1), ("coupon", -1)])
+  before = json.decode<Portion>(text_of(each(disagreeing_runs, [repeating])))
   var order = copy before
-  expect order.cancel(["2"]) == (4, Map()) and order.net() == 6
-  for id in ["1", "-1", "-3"] { expect order.share_of(id) == before.share_of(id) }
-  expect json.decode<Portion>(json.encode(order)) == order
+  expect order.cancel(["ship"]) == (4, Map()) and order.net() == 6
+  for id in ["fee", "coupon", "gift"] { expect order.share_of(id) == before.share_of(id) }
+  expect read_back(order) == order
 }
 
 test "edited units read back the same after a split, whatever order their shares are in" {
-  runs = each(
-    saved_run(1, 5, [1, 2, -3]) + "," + saved_run(1, 5, [-3, 2, 1]),
-    `{"count":1,"value":5,"shares":[{"adjustment":"a","amount":1},{"adjustment":"a","amount":-1}]},`
-      + saved_run(1, 4, [1]),
-  )
-
-  var rest = json.decode<Portion>("\{\"mug\":[{runs}]}")
-  piece = rest.split_off([Pick { line: "mug", quantity: 1 }])
-  for part in [piece, rest] { expect json.decode<Portion>(json.encode(part)) == part }
+  runs = each(disagreeing_runs, [run(1, 5, [("a", 1), ("a", -1)]), run(1, 4, [("b", 1)])])
+  var rest = json.decode<Portion>(text_of(runs))
+  piece = rest.split_off([pick("mug", 1)])
+  for part in [piece, rest] { expect read_back(part) == part }
 }
 
 test "the largest amounts that can be saved can be cancelled" {
   most = Int.max_value()
-  saved = json.decode<Portion>("\{\"mug\":[{saved_run(most, 0, [1, -1])}]}")
+  saved = json.decode<Portion>(text_of([run(most, 0, [("fee", 1), ("gift", -1)])]))
   var order = copy saved
-  expect order.cancel(["1"]) == (0, Map.of_pairs([("-1", most)]))
+  expect order.cancel(["fee"]) == (0, Map.of_pairs([("gift", most)]))
   order = copy saved
-  expect order.cancel(["-1"]) == (-most, Map()) and order.cancel(["1"]) == (most, Map())
+  expect order.cancel(["gift"]) == (-most, Map()) and order.cancel(["fee"]) == (most, Map())
   order = saved
-  expect order.cancel(["1", "-1"]) == (0, Map())
+  expect order.cancel(["fee", "gift"]) == (0, Map())
 }
 
 test "a line that's saved twice is refused" {
@@ -159,24 +165,20 @@ test "a line that's saved twice is refused" {
 
 test "the limit on saved totals is for all of the lines together" {
   most = Int.max_value()
-  expect are_readable_lines(saved_run(most - 1, 0, []), saved_run(1, 0, []))
-  expect not are_readable_lines(saved_run(most, 0, []), saved_run(1, 0, []))
-  expect are_readable_lines(saved_run(1, most - 1, []), saved_run(1, 1, []))
-  expect not are_readable_lines(saved_run(1, most, []), saved_run(1, 1, []))
-  expect are_readable_lines(saved_run(1, most - 1, [1 - most]), saved_run(1, 0, [1]))
-  expect not are_readable_lines(saved_run(1, most, [-most]), saved_run(1, 0, [1]))
-}
-
-fn are_readable_lines(mug: Str, tea: Str) -> Bool {
-  json.try_decode<Portion>("\{\"mug\":[{mug}],\"tea\":[{tea}]}") is not none
+  expect is_readable([run(most - 1, 0)], [run(1, 0)])
+  expect not is_readable([run(most, 0)], [run(1, 0)])
+  expect is_readable([run(1, most - 1)], [run(1, 1)])
+  expect not is_readable([run(1, most)], [run(1, 1)])
+  expect is_readable([run(1, most - 1, [("gift", 1 - most)])], [run(1, 0, [("fee", 1)])])
+  expect not is_readable([run(1, most, [("gift", -most)])], [run(1, 0, [("fee", 1)])])
 }
 
 // `==` ignores the order of a portion's lines, so that's compared too.
 test "any ids read back as they were, and in their order" (drawn: [Text]) {
   ids = Set.of(drawn + ["Mug", "mug", " mug", "", "\"", "\\", "é"]).keys()
   lines = ids.map(id => Line { id, quantity: 3, value: :total(100) })
-  fees = ids.map(id => Adjustment { id, kind: :charge, amount: :fixed(10), scope: :only([id]) })
-  (order, _) = apportion.spread(lines, fees)
-  read_back = json.decode<Portion>(json.encode(order))
-  expect read_back == order and read_back.lines.keys() == ids
+  fees = ids.map(id => charge(id, :fixed(10), scope: :only([id])))
+  order = order_of(lines, fees)
+  saved = read_back(order)
+  expect saved == order and saved.lines.keys() == ids
 }
