@@ -9,7 +9,7 @@ import ./amounts
 import ./bases {
   Footing, Ledger, are_footings, bases_in, gross_of, histories_of, history_of, limits_in,
 }
-import ./division { Allotment, Stake, is_fair, is_proportional, is_unmoved }
+import ./division { Allotment, Stake, allotments_of, is_division }
 import ./portion { grand_total }
 import ./terms { are_rising_positions, is_spared }
 import ./units
@@ -36,6 +36,7 @@ pub type Run = units.Run
 pub type RunLength = units.RunLength
 pub type Share = units.Share
 pub type Figure = units.Figure
+pub type Way = division.Way
 pub type History = bases.History
 pub type Step = bases.Step
 
@@ -66,25 +67,20 @@ pub fn spread(lines: [Line], adjustments: [Adjustment]) -> (Portion, Map<Text, A
     }
   }
 
-  // Each line's share is less than a cent from its exact share. The next claim says that of the
-  // adjustments that this one leaves out.
+  // It's divided among them in one of two ways: what a line can't bear moves to the others, or for
+  // a percentage off by value, it doesn't. Either way, each share is within a cent of exact.
   claim if succeeds {
     every at, adjustment in adjustments {
       outcome = outcome_of(result.0.lines, result.1, adjustments[..at], adjustment.id)
-      may_leave_room(adjustment)
-        or (is_fair(allotments(adjustment, lines, outcome))
-          and is_proportional(allotments(adjustment, lines, outcome)))
+      is_divided(way_due(adjustment), adjustment, lines, outcome)
     }
   }
 
-  // A percentage off that goes by value takes no more from a line because another is at its limit.
+  // With the default base the two ways agree, since the lines reach their limits together, at 100%.
   claim if succeeds {
     every at, adjustment in adjustments {
-      stays_on_its_lines(
-        adjustment,
-        lines,
-        outcome_of(result.0.lines, result.1, adjustments[..at], adjustment.id),
-      )
+      outcome = outcome_of(result.0.lines, result.1, adjustments[..at], adjustment.id)
+      if adjustment.base is :everything_so_far { is_divided(:moving, adjustment, lines, outcome) }
     }
   }
 
@@ -323,16 +319,13 @@ fn apply(
   stakes = stakes_of(lines, adjustment, amount, covered, footings)
   proof bases.lines_are_within_gross(ledger, order, adjustment.base)
   proof stakes_are_small(order, lines, earlier, adjustment, amount, covered, footings, stakes)
-  prove if is_percent_off_by_value(adjustment) and not may_leave_room(adjustment) {
+
+  // With the default base, a line's limit is its base. That's why the two ways agree there.
+  prove if way_due(adjustment) is :staying and adjustment.base is :everything_so_far {
     every stake in stakes { stake.room == stake.measure }
   }
 
-  shares = if can_move(adjustment) {
-    division.divide(amount, stakes)
-  } else {
-    division.divide_without_moving(amount, stakes)
-  }
-
+  shares = division.divide(way_of(adjustment), amount, stakes)
   deal(edit order, adjustment, covered, shares)
   ledger.record(adjustment, covered, shares)
   proof bases.ledger_goes_on(old ledger, old order, ledger, order, adjustment, covered, shares)
@@ -363,10 +356,15 @@ fn apply(
   amount - shares.sum()
 }
 
-// Whether what one line can't bear moves to the others. A percentage off that goes by value is a
-// promise about each line's price, which moving would turn into a larger one.
-fn can_move(adjustment: Adjustment) -> Bool {
-  adjustment.kind is :charge or adjustment.amount is :fixed(_) or adjustment.basis is not :value
+// A percentage off that goes by value is a promise about each line's price, which moving would turn
+// into a larger one.
+fn way_of(adjustment: Adjustment) -> Way {
+  claim result == way_due(adjustment)
+
+  match (adjustment.kind, adjustment.amount, adjustment.basis) {
+    (:reduction, :percent(_), :value) => :staying
+    else => :moving
+  }
 }
 
 // Gives each of the `covered` lines its share.

@@ -11,15 +11,38 @@ pub type Measure = Int where it >= 0
 // A line's part in an adjustment. `room` is the most of it that the line can bear.
 pub data Stake { measure: Measure, quantity: Quantity, room: Amount }
 
-// Returns each line's share of `amount`, in proportion to its measure as far as its room allows.
-// What the lines that have a measure can't bear goes by count to those that have none.
-internal fn divide(amount: Amount, stakes: [Stake]) -> List<Int> {
-  proved require every stake in stakes { stake.quantity > 0 or stake.room == 0 }
-  proved require stakes.sum(stake => stake.measure) <= Int.max_value()
-  proved require stakes.sum(stake => stake.quantity) <= Int.max_value()
+// The two ways to divide, which differ in what becomes of the part that a line can't bear.
+pub type Way =
+  | moving   // it moves to the other lines, and is only unused once they're all full
+  | staying  // it's unused, so that no line bears more than its own part
+
+// Returns each line's share of `amount`.
+internal fn divide(way: Way, amount: Amount, stakes: [Stake]) -> List<Int> {
+  proved require can_divide(stakes)
   claim never panics
-  claim result.size == stakes.size
-  claim every at, stake in stakes { 0 <= result[at] <= stake.room }
+  claim are_within_rooms(result, stakes) and result.sum() <= amount
+  claim is_division(way, amount, allotments_of(stakes, result))
+
+  // If each line's room is its measure, they all fill together, and so the two ways agree.
+  claim if every stake in stakes { stake.room == stake.measure } {
+    is_division(:moving, amount, allotments_of(stakes, result))
+  }
+
+  shares = match way {
+    :moving => divide_moving(amount, stakes)
+    :staying => divide_staying(amount, stakes)
+  }
+
+  proof fair_and_full_is_moving(amount, stakes, shares)
+  shares
+}
+
+// Divides in proportion to each line's measure, as far as its room allows. What the lines that have
+// a measure can't bear goes by count to those that have none.
+fn divide_moving(amount: Amount, stakes: [Stake]) -> List<Int> {
+  proved require can_divide(stakes)
+  claim never panics
+  claim are_within_rooms(result, stakes)
   claim result.sum() == min(amount, stakes.sum(stake => stake.room))
   claim is_fair(allotments_of(stakes, result))
 
@@ -37,15 +60,12 @@ internal fn divide(amount: Amount, stakes: [Stake]) -> List<Int> {
   shares
 }
 
-// Returns each line's part of `amount` by measure, or its room if that's less. What one line can't
-// bear doesn't move to another, and none is borne if the lines all measure nothing.
-internal fn divide_without_moving(amount: Amount, stakes: [Stake]) -> List<Int> {
+// Gives each line its part by measure, or its room if that's less. Nothing is borne if the lines
+// all measure nothing.
+fn divide_staying(amount: Amount, stakes: [Stake]) -> List<Int> {
   claim never panics
-  claim result.size == stakes.size and result.sum() <= amount
-  claim every at, stake in stakes { 0 <= result[at] <= stake.room }
+  claim are_within_rooms(result, stakes) and result.sum() <= amount
   claim is_unmoved(amount, allotments_of(stakes, result))
-
-  // If each line's room is its measure, they all fill together, and nothing would have moved.
   claim if every stake in stakes { stake.room == stake.measure } {
     result.sum() == min(amount, stakes.sum(stake => stake.room))
       and is_fair(allotments_of(stakes, result))
@@ -135,8 +155,33 @@ fn pour(amount: Amount, take measures: List<Int>, rooms: [Int], edit shares: [In
 
 // The claims are written in terms of these definitions, which are never compiled.
 
+// Only a line that has units has room, and the totals fit in an Int.
+pub spec fn can_divide(stakes: [Stake]) -> Bool {
+  (every stake in stakes { stake.quantity > 0 or stake.room == 0 })
+    and stakes.sum(stake => stake.measure) <= Int.max_value()
+    and stakes.sum(stake => stake.quantity) <= Int.max_value()
+}
+
+pub spec fn are_within_rooms(shares: [Int], stakes: [Stake]) -> Bool {
+  shares.size == stakes.size and every at, stake in stakes { 0 <= shares[at] <= stake.room }
+}
+
 // A line's stake in an adjustment, and the share that it got.
 pub spec data Allotment { measure: Int, quantity: Int, room: Int, share: Int }
+
+// Whether the lines' shares are `amount`, divided in this way.
+pub spec fn is_division(way: Way, amount: Int, lines: [Allotment]) -> Bool {
+  opaque
+  match way {
+    :moving => is_fair(lines) and is_proportional(lines) and leaves_no_room(amount, lines)
+    :staying => is_unmoved(amount, lines)
+  }
+}
+
+// The lines have borne the whole amount, or else all that they have room for.
+pub spec fn leaves_no_room(amount: Int, lines: [Allotment]) -> Bool {
+  lines.sum(line => line.share) == min(amount, lines.sum(line => line.room))
+}
 
 // So many `cents` for each `per` of measure. A rate by count is for the lines that have no measure,
 // and only applies once all the others are full.

@@ -64,8 +64,7 @@ pub spec fn borne(kind: Kind, share: Int) -> Int {
 }
 
 // The shares and the unused part add up to the amount. Only lines in scope have a share, and none
-// goes the wrong way or is over its limit. If a part is unused, each of them is at its limit, or
-// has no units to charge, unless the adjustment may leave room.
+// goes the wrong way or is over its limit.
 pub spec fn is_accounted_for(adjustment: Adjustment, lines: [Line], outcome: Outcome) -> Bool {
   opaque
   amount =
@@ -77,16 +76,32 @@ pub spec fn is_accounted_for(adjustment: Adjustment, lines: [Line], outcome: Out
     and every at, line in lines {
       share = outcome.shares[at]
       limit = outcome.histories[at].limit(adjustment.base)
-      is_full = if adjustment.kind is :charge { line.quantity == 0 } else { -share == limit }
-
       if adjustment.scope.covers(line.id) {
-        borne(adjustment.kind, share) >= 0
-          and -share <= limit
-          and (outcome.unused == 0 or is_full or may_leave_room(adjustment))
+        borne(adjustment.kind, share) >= 0 and -share <= limit
       } else {
         share == 0
       }
     }
+}
+
+// A percentage off that goes by value stays on its own lines, and any other adjustment moves.
+pub spec fn way_due(adjustment: Adjustment) -> Way {
+  is_percent_off = adjustment.kind is :reduction and adjustment.amount is :percent(_)
+  if is_percent_off and adjustment.basis is :value { :staying } else { :moving }
+}
+
+// Whether the adjustment was divided in this way among the lines in its scope. `is_division` says
+// what each way means.
+pub spec fn is_divided(way: Way, adjustment: Adjustment, lines: [Line], outcome: Outcome) -> Bool {
+  opaque
+  amount =
+    amount_due(adjustment, lines.map(line => line.id), bases_in(outcome.histories, adjustment.base))
+  is_division(way, amount, allotments(adjustment, lines, outcome))
+}
+
+// A shorter way for an importer's claims to ask that of just the adjustments that stay.
+pub spec fn stays_on_its_lines(adjustment: Adjustment, lines: [Line], outcome: Outcome) -> Bool {
+  way_due(adjustment) is :moving or is_divided(:staying, adjustment, lines, outcome)
 }
 
 // The stake and the share of each line in scope. A reduction has room up to the line's limit,
@@ -114,25 +129,6 @@ internal spec fn allotments(
       share: borne(adjustment.kind, outcome.shares.get(at) else 0),
     }
   })
-}
-
-pub spec fn is_percent_off_by_value(adjustment: Adjustment) -> Bool {
-  adjustment.kind is :reduction and adjustment.amount is :percent(_) and adjustment.basis is :value
-}
-
-// Whether a part may go unused while some line still has room. That can't happen with the default
-// base, where the lines all reach their limits together, at 100%.
-pub spec fn may_leave_room(adjustment: Adjustment) -> Bool {
-  is_percent_off_by_value(adjustment) and adjustment.base is not :everything_so_far
-}
-
-// If it's a percentage off by value, each line has borne its own part, as far as its limit allows.
-pub spec fn stays_on_its_lines(adjustment: Adjustment, lines: [Line], outcome: Outcome) -> Bool {
-  opaque
-  amount =
-    amount_due(adjustment, lines.map(line => line.id), bases_in(outcome.histories, adjustment.base))
-  not is_percent_off_by_value(adjustment)
-    or is_unmoved(amount, allotments(adjustment, lines, outcome))
 }
 
 pub spec fn measure_of(basis: Basis, line: Line, base: Int) -> Int {

@@ -18,10 +18,9 @@ spec fn is_spread(
 
 spec fn is_right(adjustment: Adjustment, lines: [Line], outcome: Outcome) -> Bool {
   is_accounted_for(adjustment, lines, outcome)
-    and stays_on_its_lines(adjustment, lines, outcome)
-    and (may_leave_room(adjustment)
-      or (is_fair(allotments(adjustment, lines, outcome))
-        and is_proportional(allotments(adjustment, lines, outcome))))
+    and is_divided(way_due(adjustment), adjustment, lines, outcome)
+    and (adjustment.base is not :everything_so_far
+      or is_divided(:moving, adjustment, lines, outcome))
 }
 
 // The line has been adjusted by these and no others.
@@ -372,7 +371,6 @@ proof fn dealing_accounts_for_it(
   require are_stakes(stakes, lines, adjustment, amount, covered, footings),
     stakes.size == shares.size
   require are_footings(footings, histories_of(before, earlier), adjustment.base, covered)
-  require may_leave_room(adjustment) or shares.sum() == min(amount, stakes.sum(stake => stake.room))
   require every index, stake in stakes { 0 <= shares[index] <= stake.room }
 
   claim is_accounted_for(
@@ -384,11 +382,6 @@ proof fn dealing_accounts_for_it(
   prove lines.map(line => line.id) == before.keys()
   prove grand_total(before, :share(adjustment.id)) == 0
   prove totals(order, :share(adjustment.id)).sum() == grand_total(order, :share(adjustment.id))
-  prove if shares.sum() < amount and not may_leave_room(adjustment) {
-    every index in 0..covered.size {
-      shares[index] == stakes[index].room and shares[index] < amount
-    }
-  }
 }
 
 proof fn dealing_is_fair(
@@ -412,18 +405,16 @@ proof fn dealing_is_fair(
   require covered == adjustment.scope.positions(before.keys())
   require are_stakes(stakes, lines, adjustment, amount, covered, footings)
   require are_footings(footings, histories_of(before, earlier), adjustment.base, covered)
-  require may_leave_room(adjustment) or is_fair(division.allotments_of(stakes, shares))
-  require not is_percent_off_by_value(adjustment)
-    or is_unmoved(amount, division.allotments_of(stakes, shares))
 
   spec outcome = outcome_of_step(before, order, earlier, adjustment.id, amount - shares.sum())
-  claim stays_on_its_lines(adjustment, lines, outcome)
-  claim may_leave_room(adjustment) or is_fair(allotments(adjustment, lines, outcome))
-  claim may_leave_room(adjustment) or is_proportional(allotments(adjustment, lines, outcome))
+  claim every way: Way {
+    is_divided(way, adjustment, lines, outcome)
+      == is_division(way, amount, allotments_of(stakes, shares))
+  }
 
   prove lines.map(line => line.id) == before.keys()
   found = allotments(adjustment, lines, outcome)
-  dealt = division.allotments_of(stakes, shares)
+  dealt = allotments_of(stakes, shares)
 
   // An importer's proof needs the allotments to be compared one by one.
   prove found.size == covered.size and dealt.size == covered.size
@@ -431,9 +422,6 @@ proof fn dealing_is_fair(
   // This is that comparison.
   prove every index in 0..covered.size { found[index] == dealt[index] }
   prove found == dealt
-  if not may_leave_room(adjustment) {
-    division.fair_is_proportional(allotments(adjustment, lines, outcome))
-  }
 }
 
 spec fn names_unknown_line(
@@ -548,10 +536,7 @@ proof fn stakes_are_small(
   require covered == adjustment.scope.positions(order.keys())
   require are_stakes(stakes, lines, adjustment, amount, covered, footings)
 
-  claim every stake in stakes { stake.quantity > 0 or stake.room == 0 }
-
-  claim stakes.sum(stake => stake.measure) <= Int.max_value()
-  claim stakes.sum(stake => stake.quantity) <= Int.max_value()
+  claim division.can_divide(stakes)
 
   quantities = lines.map(line => Int(line.quantity))
   measures = match adjustment.basis {

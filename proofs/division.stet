@@ -261,7 +261,22 @@ proof fn same_rounding_is_fair(fair: [Allotment], fair_rate: Rate, lines: [Allot
   claim is_fair(lines)
 }
 
-pub proof fn fair_is_proportional(lines: [Allotment]) {
+proof fn fair_and_full_is_moving(amount: Int, stakes: [Stake], shares: [Int]) {
+  require shares.size == stakes.size
+
+  spec lines = allotments_of(stakes, shares)
+  claim if is_fair(lines) and shares.sum() == min(amount, stakes.sum(stake => stake.room)) {
+    is_division(:moving, amount, lines)
+  }
+
+  prove lines.map(line => line.share) == shares
+  prove lines.map(line => line.room) == stakes.map(stake => Int(stake.room))
+  prove lines.sum(line => line.share) == shares.sum()
+  prove lines.sum(line => line.room) == stakes.sum(stake => stake.room)
+  if is_fair(lines) { fair_is_proportional(lines) }
+}
+
+proof fn fair_is_proportional(lines: [Allotment]) {
   require is_fair(lines)
   claim is_proportional(lines)
 

@@ -3,7 +3,7 @@ import ../division { Stake, divide }
 
 // Divides among lines of one unit each, which are given as a measure and a room.
 fn divided(amount: Amount, lines: [(Int, Int)]) -> List<Int> {
-  divide(amount, lines.map(((measure, room)) => Stake { measure, quantity: 1, room }))
+  divide(:moving, amount, lines.map(((measure, room)) => Stake { measure, quantity: 1, room }))
 }
 
 test "odd cents go to the largest remainders, and then to the earlier lines" {
@@ -31,8 +31,8 @@ test "lines that measure nothing bear only what the others can't, by count" {
     Stake { measure: 0, quantity: 3, room: 100 },
   ]
 
-  expect divide(20, stakes) == [0, 20, 0]
-  expect divide(60, stakes) == [10, 20, 30]
+  expect divide(:moving, 20, stakes) == [0, 20, 0]
+  expect divide(:moving, 60, stakes) == [10, 20, 30]
 }
 
 test "the largest amounts and measures are divided exactly" {
