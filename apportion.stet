@@ -156,7 +156,7 @@ pub fn spread(lines: [Line], adjustments: [Adjustment]) -> (Portion, Map<Text, A
 
     proof amount_is_at_most(order, lines, adjustments, done)
     if not applied.add(adjustment.id) { fail :duplicate_adjustment(adjustment.id) }
-    proof sound_base_comes_after(adjustments, done)
+    proof sound_base_can_follow(adjustments, done)
     amount = amount_of(order, ledger, adjustment)
     if adjustment.kind is :charge { gross = plus(gross, amount) }
     spec before = order
@@ -287,7 +287,7 @@ fn apply(
 ) -> Amount fails SpreadError {
   proved require holds_lines(order, lines), has_small_counts(lines)
   proved require ledger.matches(order), ledger.is_kept or adjustment.base is :everything_so_far
-  proved require bases.comes_after(ledger.earlier, adjustment)
+  proved require bases.can_follow(ledger.earlier, adjustment)
   proved require gross_of(histories_of(order, ledger.earlier))
       + (if adjustment.kind is :charge { amount } else { 0 })
     <= Int.max_value()

@@ -12,8 +12,7 @@ pub spec fn holds_lines(order: Map<Text, Units>, lines: [Line]) -> Bool {
 
 // What came of one adjustment.
 pub spec data Outcome {
-  worths: List<Int>,         // what each line was worth just before it
-  histories: List<History>,  // how each line came to be worth that
+  histories: List<History>,  // what each line had been through just before it
   shares: List<Int>,         // what it adds to each line
   unused: Int,
 }
@@ -26,15 +25,10 @@ pub spec fn outcome_of(
   id: Text,
 ) -> Outcome {
   Outcome {
-    worths: order.values().map(held => worth_after(held, earlier)),
     histories: histories_of(order, earlier),
     shares: totals(order, :share(id)),
     unused: unused.get(id) else 0,
   }
-}
-
-pub spec fn worth_after(held: Units, adjustments: [Adjustment]) -> Int {
-  held.total(:value) + adjustments.sum(adjustment => held.total(:share(adjustment.id)))
 }
 
 pub spec fn totals(order: Map<Text, Units>, figure: Figure) -> [Int] {
@@ -70,7 +64,6 @@ pub spec fn is_accounted_for(adjustment: Adjustment, lines: [Line], outcome: Out
   amount =
     amount_due(adjustment, lines.map(line => line.id), bases_in(outcome.histories, adjustment.base))
   outcome.shares.size == lines.size
-    and outcome.worths.size == lines.size
     and outcome.histories.size == lines.size
     and borne(adjustment.kind, outcome.shares.sum()) + outcome.unused == amount
     and every at, line in lines {

@@ -26,8 +26,7 @@ spec fn is_right(adjustment: Adjustment, lines: [Line], outcome: Outcome) -> Boo
 // The line has been adjusted by these and no others.
 spec fn is_adjusted_by(held: Units, done: [Adjustment]) -> Bool {
   opaque
-  held.total(:net) == worth_after(held, done)
-    and records_order(held, done)
+  records_order(held, done)
     and (every run in held.runs { has_history(run, done) })
     and every id: Text { has_id(done, id) or held.total(:share(id)) == 0 }
 }
@@ -45,12 +44,7 @@ spec fn outcome_of_step(
   id: Text,
   unused: Int,
 ) -> Outcome {
-  Outcome {
-    worths: totals(before, :net),
-    histories: histories_of(before, earlier),
-    shares: totals(order, :share(id)),
-    unused,
-  }
+  Outcome { histories: histories_of(before, earlier), shares: totals(order, :share(id)), unused }
 }
 
 proof fn spreading_goes_on(
@@ -78,20 +72,19 @@ proof fn spreading_goes_on(
     outcome_of(order, unused, done[..at], earlier.id)
       == outcome_of(before, unused_before, done[..at], earlier.id)
   } by {
-    worths_stay(before, order, done[..at], next.id)
+    histories_stay(before, order, done[..at], next.id)
 
     // An importer's proof needs this step, though the package's own doesn't.
     shares_stay(before, order, earlier, next.id)
   }
 
-  worths_stay(before, order, done, next.id)
+  histories_stay(before, order, done, next.id)
 }
 
 proof fn line_goes_on(was: Units, held: Units, done: [Adjustment], next: Adjustment) {
   require is_adjusted_by(was, done), held.is_adjusted(was, next.id), not has_id(done, next.id)
   claim is_adjusted_by(held, done + [next])
 
-  worth_stays(was, held, done, next.id)
   order_goes_on(was, held, done, next)
   prove every run in held.runs { has_history(run, done + [next]) } by {
     prove every source in was.runs {
@@ -239,27 +232,19 @@ proof fn lines_stay(before: Map<Text, Units>, order: Map<Text, Units>, lines: [L
   claim holds_lines(order, lines)
 }
 
-proof fn worths_stay(
+proof fn histories_stay(
   before: Map<Text, Units>,
   order: Map<Text, Units>,
   earlier: [Adjustment],
   id: Text,
 ) {
   require is_adjusted(order, before, id), not has_id(earlier, id)
-  claim order.values().map(held => worth_after(held, earlier))
-    == before.values().map(held => worth_after(held, earlier))
   claim histories_of(order, earlier) == histories_of(before, earlier)
 
   prove every at in 0..order.size {
     history_of(order.value_at(at), earlier) == history_of(before.value_at(at), earlier)
   } by {
     bases.history_stays(before.value_at(at), order.value_at(at), earlier, id)
-  }
-
-  prove every at in 0..order.size {
-    worth_after(order.value_at(at), earlier) == worth_after(before.value_at(at), earlier)
-  } by {
-    worth_stays(before.value_at(at), order.value_at(at), earlier, id)
   }
 }
 
@@ -276,11 +261,6 @@ proof fn shares_stay(
   prove every at in 0..order.size {
     order.value_at(at).total(:share(earlier.id)) == before.value_at(at).total(:share(earlier.id))
   }
-}
-
-proof fn worth_stays(was: Units, held: Units, earlier: [Adjustment], id: Text) {
-  require held.is_adjusted(was, id), not has_id(earlier, id)
-  claim worth_after(held, earlier) == worth_after(was, earlier)
 }
 
 proof fn rising_positions_are_the_scopes(positions: [Int], scope: Scope, ids: [Text]) {
@@ -472,10 +452,10 @@ proof fn scope_is_worth_no_more(order: Map<Text, Units>, earlier: [Adjustment], 
   bases.bases_are_within_gross(order, earlier, next.base)
 }
 
-proof fn sound_base_comes_after(adjustments: [Adjustment], at: Int) {
+proof fn sound_base_can_follow(adjustments: [Adjustment], at: Int) {
   require 0 <= at < adjustments.size, has_sound_bases(adjustments)
   require not has_id(adjustments[..at], adjustments[at].id)
-  claim bases.comes_after(adjustments[..at], adjustments[at])
+  claim bases.can_follow(adjustments[..at], adjustments[at])
 }
 
 proof fn gross_starts_at_value(order: Map<Text, Units>) {

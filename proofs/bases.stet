@@ -61,12 +61,11 @@ spec fn agrees(entries: [Entry], steps: [Step]) -> Bool {
   }
 }
 
-// Whether an adjustment can come after these steps: its id is new, and any charge that it's on
-// isn't.
-spec fn can_follow(steps: [Step], next: Adjustment) -> Bool {
-  (every step in steps { step.adjustment.id != next.id })
+// Whether an adjustment can come after these: its id is new, and any charge that it's on isn't.
+pub spec fn can_follow(earlier: [Adjustment], next: Adjustment) -> Bool {
+  (every adjustment in earlier { adjustment.id != next.id })
     and if next.base is :on(charge) {
-      any step in steps { step.adjustment.is_charge(charge) }
+      any adjustment in earlier { adjustment.is_charge(charge) }
     } else {
       true
     }
@@ -75,7 +74,8 @@ spec fn can_follow(steps: [Step], next: Adjustment) -> Bool {
 spec fn is_sound(steps: [Step]) -> Bool {
   last = steps.last() else return true
   before = steps[..steps.size - 1]
-  is_sound(before) and can_follow(before, last.adjustment) and is_covered(before, last)
+  earlier = before.map(step => step.adjustment)
+  is_sound(before) and can_follow(earlier, last.adjustment) and is_covered(before, last)
 }
 
 // A charge adds to the line, and a reduction on one takes no more than is left of it.
@@ -324,16 +324,6 @@ pub proof fn blank_ledger_matches(ledger: Ledger, order: Map<Text, Units>) {
   claim ledger.matches(order)
 }
 
-// Whether an adjustment can come after these: its id is new, and any charge that it's on isn't.
-pub spec fn comes_after(earlier: [Adjustment], next: Adjustment) -> Bool {
-  (every adjustment in earlier { adjustment.id != next.id })
-    and if next.base is :on(charge) {
-      any adjustment in earlier { adjustment.is_charge(charge) }
-    } else {
-      true
-    }
-}
-
 pub spec fn is_within_limit(history: History, next: Adjustment, share: Int) -> Bool {
   if next.kind is :charge {
     share >= 0
@@ -366,7 +356,7 @@ pub proof fn ledger_goes_on(
   covered: [Int],
   shares: [Int],
 ) {
-  require ledger_before.matches(before), comes_after(ledger_before.earlier, next)
+  require ledger_before.matches(before), can_follow(ledger_before.earlier, next)
   require ledger.has_recorded(ledger_before, next, covered, shares)
   require ledger.is_kept == ledger_before.is_kept, ledger.earlier == ledger_before.earlier + [next]
   require order.size == before.size, shares.size == covered.size
@@ -415,7 +405,7 @@ proof fn line_stays_kept(
   next: Adjustment,
   is_kept: Bool,
 ) {
-  require is_line_kept(before, was, earlier, is_kept), comes_after(earlier, next)
+  require is_line_kept(before, was, earlier, is_kept), can_follow(earlier, next)
   require held.is_adjusted(was, next.id), was.total(:share(next.id)) == 0
   require not is_kept or is_noted(entries, before, next, held.total(:share(next.id)))
   require is_within_limit(history_of(was, earlier), next, held.total(:share(next.id)))
@@ -435,7 +425,7 @@ proof fn sparing_goes_on(was: History, history: History, earlier: [Adjustment], 
   require has_spared_charges(was, earlier), is_sound(was.steps), was.worth() >= 0
   require was.steps.size == earlier.size,
     every at, step in was.steps { step.adjustment == earlier[at] }
-  require can_follow(was.steps, next.adjustment), is_within_limit(was, next.adjustment, next.share)
+  require can_follow(earlier, next.adjustment), is_within_limit(was, next.adjustment, next.share)
   require history.value == was.value, history.steps == was.steps + [next]
   claim has_spared_charges(history, earlier + [next.adjustment])
 
