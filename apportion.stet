@@ -317,42 +317,12 @@ fn apply(
   covered = positions_in_scope(order, adjustment)
   footings = ledger.footings(order, adjustment.base, covered)
   stakes = stakes_of(lines, adjustment, amount, covered, footings)
-  proof bases.lines_are_within_gross(ledger, order, adjustment.base)
-  proof stakes_are_small(order, lines, earlier, adjustment, amount, covered, footings, stakes)
-
-  // With the default base, a line's limit is its base. That's why the two ways agree there.
-  prove if way_due(adjustment) is :staying and adjustment.base is :everything_so_far {
-    every stake in stakes { stake.room == stake.measure }
-  }
-
+  proof stakes_can_be_divided(order, ledger, lines, adjustment, footings, stakes)
   shares = division.divide(way_of(adjustment), amount, stakes)
   deal(edit order, adjustment, covered, shares)
   ledger.record(adjustment, covered, shares)
+  proof shares_are_right(old order, order, lines, earlier, adjustment, footings, stakes, shares)
   proof bases.ledger_goes_on(old ledger, old order, ledger, order, adjustment, covered, shares)
-  proof dealing_accounts_for_it(
-    old order,
-    order,
-    lines,
-    earlier,
-    adjustment,
-    amount,
-    covered,
-    footings,
-    stakes,
-    shares,
-  )
-  proof dealing_is_fair(
-    old order,
-    order,
-    lines,
-    earlier,
-    adjustment,
-    amount,
-    covered,
-    footings,
-    stakes,
-    shares,
-  )
   amount - shares.sum()
 }
 

@@ -325,83 +325,54 @@ spec fn is_dealt_to(
     }
 }
 
-proof fn dealing_accounts_for_it(
+// Dividing among the stakes of the lines in scope, and giving each line its share, does all that
+// the rules ask of one adjustment.
+proof fn shares_are_right(
   before: Map<Text, Units>,
   order: Map<Text, Units>,
   lines: [Line],
   earlier: [Adjustment],
   adjustment: Adjustment,
-  amount: Int,
-  covered: [Int],
   footings: [Footing],
   stakes: [Stake],
   shares: [Int],
 ) {
+  spec histories = histories_of(before, earlier)
+  spec amount = amount_due(adjustment, before.keys(), bases_in(histories, adjustment.base))
+  spec covered = adjustment.scope.positions(before.keys())
+  spec divided = allotments_of(stakes, shares)
+
   require holds_lines(before, lines), is_dealt_to(order, before, adjustment, covered, shares)
   require every _, held in before { held.total(:share(adjustment.id)) == 0 }
-  require amount == amount_due(
-    adjustment,
-    before.keys(),
-    bases_in(histories_of(before, earlier), adjustment.base),
-  )
   require every at in 0..before.size {
     covered.has(at) == adjustment.scope.covers(before.key_at(at))
   }
 
-  require are_stakes(stakes, lines, adjustment, amount, covered, footings),
-    stakes.size == shares.size
-  require are_footings(footings, histories_of(before, earlier), adjustment.base, covered)
-  require every index, stake in stakes { 0 <= shares[index] <= stake.room }
+  require are_footings(footings, histories, adjustment.base, covered)
+  require are_stakes(stakes, lines, adjustment, amount, covered, footings)
+  require division.are_within_rooms(shares, stakes),
+    is_division(way_due(adjustment), amount, divided)
+  require adjustment.base is not :everything_so_far or is_division(:moving, amount, divided)
 
-  claim is_accounted_for(
-    adjustment,
-    lines,
-    outcome_of_step(before, order, earlier, adjustment.id, amount - shares.sum()),
-  )
+  spec outcome = outcome_of_step(before, order, earlier, adjustment.id, amount - shares.sum())
+  claim is_right(adjustment, lines, outcome)
+  claim every at in 0..order.size {
+    share = order.value_at(at).total(:share(adjustment.id))
+    bases.is_within_limit(history_of(before.value_at(at), earlier), adjustment, share)
+  }
 
   prove lines.map(line => line.id) == before.keys()
   prove grand_total(before, :share(adjustment.id)) == 0
   prove totals(order, :share(adjustment.id)).sum() == grand_total(order, :share(adjustment.id))
-}
-
-proof fn dealing_is_fair(
-  before: Map<Text, Units>,
-  order: Map<Text, Units>,
-  lines: [Line],
-  earlier: [Adjustment],
-  adjustment: Adjustment,
-  amount: Int,
-  covered: [Int],
-  footings: [Footing],
-  stakes: [Stake],
-  shares: [Int],
-) {
-  require holds_lines(before, lines), is_dealt_to(order, before, adjustment, covered, shares)
-  require amount == amount_due(
-    adjustment,
-    before.keys(),
-    bases_in(histories_of(before, earlier), adjustment.base),
-  )
-  require covered == adjustment.scope.positions(before.keys())
-  require are_stakes(stakes, lines, adjustment, amount, covered, footings)
-  require are_footings(footings, histories_of(before, earlier), adjustment.base, covered)
-
-  spec outcome = outcome_of_step(before, order, earlier, adjustment.id, amount - shares.sum())
-  claim every way: Way {
-    is_divided(way, adjustment, lines, outcome)
-      == is_division(way, amount, allotments_of(stakes, shares))
-  }
-
-  prove lines.map(line => line.id) == before.keys()
+  prove is_accounted_for(adjustment, lines, outcome)
   found = allotments(adjustment, lines, outcome)
-  dealt = allotments_of(stakes, shares)
 
   // An importer's proof needs the allotments to be compared one by one.
-  prove found.size == covered.size and dealt.size == covered.size
+  prove found.size == covered.size and divided.size == covered.size
 
   // This is that comparison.
-  prove every index in 0..covered.size { found[index] == dealt[index] }
-  prove found == dealt
+  prove every index in 0..covered.size { found[index] == divided[index] }
+  prove found == divided
 }
 
 spec fn names_unknown_line(
@@ -498,25 +469,37 @@ proof fn gross_grows_by_charges(
   }
 }
 
-proof fn stakes_are_small(
+proof fn stakes_can_be_divided(
   order: Map<Text, Units>,
+  ledger: Ledger,
   lines: [Line],
-  earlier: [Adjustment],
   adjustment: Adjustment,
-  amount: Int,
-  covered: [Int],
   footings: [Footing],
   stakes: [Stake],
 ) {
-  spec histories = histories_of(order, earlier)
+  spec histories = histories_of(order, ledger.earlier)
+  spec amount = amount_due(adjustment, order.keys(), bases_in(histories, adjustment.base))
+  spec covered = adjustment.scope.positions(order.keys())
 
   require holds_lines(order, lines), has_small_counts(lines), gross_of(histories) <= Int.max_value()
-  require are_footings(footings, histories, adjustment.base, covered)
-  require bases.are_within_gross(order, earlier, adjustment.base)
-  require covered == adjustment.scope.positions(order.keys())
+  require ledger.matches(order), are_footings(footings, histories, adjustment.base, covered)
   require are_stakes(stakes, lines, adjustment, amount, covered, footings)
+  require adjustment.base is not :everything_so_far
+    or every footing in footings { footing.limit == footing.base }
 
   claim division.can_divide(stakes)
+  claim bases.are_within_gross(order, ledger.earlier, adjustment.base)
+
+  // With the default base, a line's limit is its base. That's why the two ways agree there.
+  claim if way_due(adjustment) is :staying and adjustment.base is :everything_so_far {
+    every stake in stakes { stake.room == stake.measure }
+  }
+
+  // A line with no units is worth nothing, and no limit is over a line's worth.
+  bases.lines_are_within_gross(ledger, order, adjustment.base)
+  prove every index, at in covered { stakes[index].quantity > 0 or stakes[index].room == 0 } by {
+    units.empty_line_is_worth_nothing(order.value_at(at))
+  }
 
   quantities = lines.map(line => Int(line.quantity))
   measures = match adjustment.basis {
@@ -525,7 +508,7 @@ proof fn stakes_are_small(
     :weight => lines.map(line => line.whole_weight())
   }
 
-  bases.bases_are_within_gross(order, earlier, adjustment.base)
+  bases.bases_are_within_gross(order, ledger.earlier, adjustment.base)
   prove measures.sum() <= Int.max_value()
   scope_has_no_more(adjustment.scope, order.keys(), quantities)
   scope_has_no_more(adjustment.scope, order.keys(), measures)

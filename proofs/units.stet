@@ -96,3 +96,7 @@ pub proof fn net_is_not_negative(units: Units) {
   // This names the claim on Run, for an importer's proof.
   prove every run in units.runs { run.net >= 0 }
 }
+
+pub proof fn empty_line_is_worth_nothing(units: Units) {
+  claim units.total(:quantity) > 0 or units.total(:net) == 0
+}
