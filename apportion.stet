@@ -319,7 +319,7 @@ fn apply(
   stakes = stakes_of(lines, adjustment, amount, covered, footings)
   proof stakes_can_be_divided(order, ledger, lines, adjustment, footings, stakes)
   shares = division.divide(way_of(adjustment), amount, stakes)
-  deal(edit order, adjustment, covered, shares)
+  give_shares(edit order, adjustment, covered, shares)
   ledger.record(adjustment, covered, shares)
   proof shares_are_right(old order, order, lines, earlier, adjustment, footings, stakes, shares)
   proof bases.ledger_goes_on(old ledger, old order, ledger, order, adjustment, covered, shares)
@@ -337,15 +337,20 @@ fn way_of(adjustment: Adjustment) -> Way {
   }
 }
 
-// Gives each of the `covered` lines its share.
-fn deal(edit order: Map<Text, Units>, adjustment: Adjustment, covered: [Int], shares: [Int]) {
+// Gives each of the `covered` lines its share, which the line deals out to its units.
+fn give_shares(
+  edit order: Map<Text, Units>,
+  adjustment: Adjustment,
+  covered: [Int],
+  shares: [Int],
+) {
   proved require shares.size == covered.size, are_rising_positions(covered, order.size)
   proved require every index, at in covered {
     order.value_at(at).can_take(adjustment.id, adjustment.kind.sign * shares[index])
   }
 
   claim is_adjusted(order, old order, adjustment.id)
-  claim is_dealt_to(order, old order, adjustment, covered, shares)
+  claim has_got_shares(order, old order, adjustment, covered, shares)
 
   for index, at in covered {
     invariant order.keys() == (old order).keys()

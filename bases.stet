@@ -194,6 +194,9 @@ pub spec fn History.limit(self, base: Base) -> Int {
   min(@base(base), max(@worth() - @floor(base), 0))
 }
 
+// Nothing calls this lemma, since it's a result in its own right. README.md rests on it where it
+// says that a charge that's left out changes no base or limit, which is part of rule 7 in NOTES.md.
+//
 // A charge that a base leaves out, and that nothing reduces, changes neither a line's base nor its
 // limit, wherever it comes among the line's other steps.
 pub proof fn left_out_charge_changes_nothing(

@@ -220,10 +220,28 @@ pub spec fn are_among(runs: [Run], ids: [Text]) -> Bool {
 
 // Whether these units have some of the adjustments of `was`, in the same order.
 pub spec fn Units.keeps_order_of(self, was: Units) -> Bool {
-  is_in_order(@adjustments, was.adjustments)
+  is_subsequence(@adjustments, was.adjustments)
 }
 
-pub spec fn is_in_order(ids: [Text], all: [Text]) -> Bool {
+pub spec fn is_subsequence(ids: [Text], all: [Text]) -> Bool {
   opaque
   ids == all.filter(id => ids.has(id))
+}
+
+// Nothing calls this lemma, since it's a result in its own right. README.md rests on it where it
+// says that each unit's share is less than a cent from an equal part of its line's exact share.
+//
+// Rounding twice does no more harm than once. If a line's share is less than a cent from its exact
+// share of `exact / per`, each unit's is less than a cent from an equal part of that.
+pub proof fn unit_is_near_its_exact_share(
+  units: Units,
+  run: Run,
+  figure: Figure,
+  exact: Int,
+  per: Int,
+) {
+  require units.runs.has(run), is_near(units.total(figure), exact, per)
+  claim is_near(run.figure(figure), exact, per * units.total(:quantity))
+
+  units_share_equally(units, figure)
 }

@@ -85,7 +85,7 @@ proof fn line_goes_on(was: Units, held: Units, done: [Adjustment], next: Adjustm
   require is_adjusted_by(was, done), held.is_adjusted(was, next.id), not has_id(done, next.id)
   claim is_adjusted_by(held, done + [next])
 
-  order_goes_on(was, held, done, next)
+  sequence_goes_on(was, held, done, next)
   prove every run in held.runs { has_history(run, done + [next]) } by {
     prove every source in was.runs {
       if run.is_adjusted(source, next.id) { has_history(run, done + [next]) }
@@ -96,7 +96,7 @@ proof fn line_goes_on(was: Units, held: Units, done: [Adjustment], next: Adjustm
   }
 }
 
-proof fn order_goes_on(was: Units, held: Units, done: [Adjustment], next: Adjustment) {
+proof fn sequence_goes_on(was: Units, held: Units, done: [Adjustment], next: Adjustment) {
   require records_order(was, done), held.is_adjusted(was, next.id), not has_id(done, next.id)
   require was.total(:share(next.id)) == 0
   claim records_order(held, done + [next])
@@ -306,7 +306,7 @@ spec fn are_stakes(
 }
 
 // The `covered` lines have got these shares, and the others are just as they were.
-spec fn is_dealt_to(
+spec fn has_got_shares(
   order: Map<Text, Units>,
   before: Map<Text, Units>,
   adjustment: Adjustment,
@@ -342,7 +342,7 @@ proof fn shares_are_right(
   spec covered = adjustment.scope.positions(before.keys())
   spec divided = allotments_of(stakes, shares)
 
-  require holds_lines(before, lines), is_dealt_to(order, before, adjustment, covered, shares)
+  require holds_lines(before, lines), has_got_shares(order, before, adjustment, covered, shares)
   require every _, held in before { held.total(:share(adjustment.id)) == 0 }
   require every at in 0..before.size {
     covered.has(at) == adjustment.scope.covers(before.key_at(at))

@@ -42,7 +42,7 @@ spec fn is_dealt_again(units: Units, was: Units, ids: Set<Text>, count: Int) -> 
   done = was.adjustments[..count]
   units.total(:quantity) == was.total(:quantity)
     and units.total(:value) == was.total(:value)
-    and units.total(:net) == units.worth_after(was, count)
+    and units.total(:net) == units.worth_with_first(was, count)
     and units.adjustments == done.filter(id => units.total(:share(id)) != 0)
     and (every at in 0..count { units.fits_at(was, ids, at) })
     and every id: Text {
@@ -87,7 +87,7 @@ proof fn dealing_again_goes_on(before: Units, units: Units, was: Units, ids: Set
     other == id or units.total(:share(other)) == before.total(:share(other))
   }
 
-  prove units.total(:net) == units.worth_after(was, at + 1)
+  prove units.total(:net) == units.worth_with_first(was, at + 1)
   filter_same(done, each => units.total(:share(each)) != 0, each => before.total(:share(each)) != 0)
   prove units.adjustments
     == was.adjustments[..at + 1].filter(each => units.total(:share(each)) != 0)

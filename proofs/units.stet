@@ -22,21 +22,6 @@ pub proof fn unit_follows_its_line(units: Units, run: Run, figure: Figure) {
   units_share_equally(units, figure)
 }
 
-// Rounding twice does no more harm than once. If a line's share is less than a cent from its exact
-// share of `exact / per`, each unit's is less than a cent from an equal part of that.
-pub proof fn unit_is_near_its_exact_share(
-  units: Units,
-  run: Run,
-  figure: Figure,
-  exact: Int,
-  per: Int,
-) {
-  require units.runs.has(run), is_near(units.total(figure), exact, per)
-  claim is_near(run.figure(figure), exact, per * units.total(:quantity))
-
-  units_share_equally(units, figure)
-}
-
 proof fn even_is_near(runs: [Run], figure: Figure, at: Int) {
   require is_even(runs, figure), 0 <= at < runs.size
   claim is_near(runs[at].figure(figure), total_of(runs, figure), total_of(runs, :quantity))

@@ -114,13 +114,13 @@ pub spec fn Units.is_cut_to_fit(self, was: Units, ids: Set<Text>) -> Bool {
 pub spec fn Units.fits_at(self, was: Units, ids: Set<Text>, at: Int) -> Bool {
   id = was.adjustments.get(at) else return false
   is_cut = not ids.has(id) and @total(:share(id)) != was.total(:share(id))
-  if is_cut { @worth_after(was, at + 1) == 0 } else { @worth_after(was, at + 1) >= 0 }
+  if is_cut { @worth_with_first(was, at + 1) == 0 } else { @worth_with_first(was, at + 1) >= 0 }
 }
 
 // The units' value, with their shares of the first `count` adjustments of `was`.
-pub spec fn Units.worth_after(self, was: Units, count: Int) -> Int {
+pub spec fn Units.worth_with_first(self, was: Units, count: Int) -> Int {
   if not 0 < count <= was.adjustments.size { return @total(:value) }
-  @worth_after(was, count - 1) + @total(:share(was.adjustments[count - 1]))
+  @worth_with_first(was, count - 1) + @total(:share(was.adjustments[count - 1]))
 }
 
 pub spec fn are_positive(amounts: Map<Text, Amount>) -> Bool {

@@ -79,7 +79,7 @@ internal fn Units.split_off(edit self, count: Quantity) -> Units {
 // Returns those of the adjustments that some run has a share of.
 fn only_listed(adjustments: [Text], runs: [Run]) -> List<Text> {
   claim never panics
-  claim is_in_order(result, adjustments)
+  claim is_subsequence(result, adjustments)
   claim if has_no_repeats(adjustments) { has_no_repeats(result) }
   claim if are_among(runs, adjustments) { are_among(runs, result) }
 
