@@ -467,6 +467,23 @@ proof fn gross_grows_by_charges(
   } by {
     bases.history_grows(before.value_at(at), order.value_at(at), earlier, adjustment)
   }
+
+  // An importer's proof needs the lines to be added up in a step of its own.
+  gross_adds_up(was, histories, shares, adjustment.kind is :charge)
+}
+
+proof fn gross_adds_up(was: [History], histories: [History], shares: [Int], is_charge: Bool) {
+  require was.size == shares.size, histories.size == shares.size
+  require every at in 0..shares.size {
+    histories[at].gross() == was[at].gross() + if is_charge { shares[at] } else { 0 }
+  }
+
+  claim gross_of(histories) == gross_of(was) + if is_charge { shares.sum() } else { 0 }
+
+  last = shares.size - 1
+  if last >= 0 {
+    gross_adds_up(was[..last], histories[..last], shares[..last], is_charge)
+  }
 }
 
 proof fn stakes_can_be_divided(
