@@ -25,11 +25,12 @@ stet add "$package" shop/apportion
 
 # The README's example prints what the README says.
 readme_block stet > src/main.stet
+stet accept
 release_without_proofs
 out/main > printed
 readme_block text | diff - printed
 
-# The demo also saves a portion, and reads it back.
+# The demo can be released too.
 sed 's|^import apportion|import shop/apportion|' "$package/demo/main.stet" > src/main.stet
 stet accept
 release_without_proofs
