@@ -77,8 +77,6 @@ proof fn spreading_goes_on(
     // An importer's proof needs this step, though the package's own doesn't.
     shares_stay(before, order, earlier, next.id)
   }
-
-  histories_stay(before, order, done, next.id)
 }
 
 proof fn line_goes_on(was: Units, held: Units, done: [Adjustment], next: Adjustment) {

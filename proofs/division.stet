@@ -269,10 +269,6 @@ proof fn fair_and_full_is_moving(amount: Int, stakes: [Stake], shares: [Int]) {
     is_division(:moving, amount, lines)
   }
 
-  prove lines.map(line => line.share) == shares
-  prove lines.map(line => line.room) == stakes.map(stake => Int(stake.room))
-  prove lines.sum(line => line.share) == shares.sum()
-  prove lines.sum(line => line.room) == stakes.sum(stake => stake.room)
   if is_fair(lines) { fair_is_proportional(lines) }
 }
 
@@ -350,6 +346,8 @@ proof fn own_parts_are_borne(amount: Int, stakes: [Stake], parts: [Int], shares:
   claim shares.sum() <= amount and every share in shares { share >= 0 }
 
   lines = allotments_of(stakes, shares)
+
+  // The allotments have the stakes' measures.
   prove lines.map(line => line.measure) == stakes.map(stake => Int(stake.measure))
 
   // So the two have the same whole.
