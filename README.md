@@ -168,7 +168,7 @@ refund is what the portion's net goes down by. With what's released, it's what t
 had added.
 
 - **A reduction releases what would take a line below zero.** On each line as a whole, the adjustments
-  that stay count in the order in which they were given. A reduction is cut to just what takes the line
+  that remain count in the order in which they were given. A reduction is cut to just what takes the line
   to zero, even if a later charge would bring it back up, and nothing moves to another line. So if a gift
   card paid for a book and its 5.00 of shipping, cancelling that refunds 0.00 and releases 5.00.
 - **Only this portion changes.** Pieces that were split off earlier keep their shares.
@@ -266,7 +266,7 @@ These hold of any portion, even after a cancellation:
   other's unused part. Random orders are compared with and without such a charge.
 - The odd cents go to the right line, the right unit and the right side of a split. Each unit's shares are
   compared with a model that deals single cents, and splits are compared with examples.
-- `:too_large` refuses every order whose value with charges is too large, and accepts the others that have
+- `spread` refuses every order whose value with charges is `:too_large`, and accepts the others that have
   percentages. All that's proved is that it doesn't refuse an order that would fit with no reductions and
   with each percentage taken of the whole order.
 - A whole portion's totals, `share_of` and `cancel` don't overflow. Arithmetic is checked at run time, so a
